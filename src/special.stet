@@ -2,24 +2,25 @@
 // words, a and b, and gives one.
 
 // An instruction's circuit covers `width` adjacent columns of the strip, and gives its result
-// `latency` cycles after it starts.
-pub table Special | width: Width | latency: Latency {
+// `latency` cycles after it starts. Its software equivalent takes `software_cycles`.
+pub table Special | width: Width | latency: Latency | software_cycles: RoutineCycles {
   // Puts a's low 16 bits in the even positions, and b's in the odd ones.
-  interleave      | 2            | 2
+  interleave      | 2            | 2                | 30
   // Reverses the order of a's bits, and shifts them right by b modulo 32, as an FFT's index needs.
-  reverse         | 2            | 2
+  reverse         | 2            | 2                | 26
   // Counts the bits in which a and b differ, as a search for a sync word does.
-  distance        | 3            | 3
+  distance        | 3            | 3                | 15
   // Adds the four signed bytes of a to those of b, stopping at -128 and 127, to combine soft bits.
-  saturate        | 3            | 2
+  saturate        | 3            | 2                | 19
   // Convolves a's bits with the eight taps in b's low byte, as a convolutional encoder does.
-  convolve        | 4            | 4
+  convolve        | 4            | 4                | 42
   // Adds b's low byte to the CRC-24A in a's low 24 bits.
-  crc             | 4            | 5
+  crc             | 4            | 5                | 38
 }
 
 type Width = Int where 2 <= it <= 4
 type Latency = Int where 2 <= it <= 5
+type RoutineCycles = Int where 15 <= it <= 42
 
 // CRC-24A's polynomial, without its top bit.
 pub const crc_polynomial: u32 = 0x86_4cfb
