@@ -18,6 +18,10 @@ pub table Special | width: Width | latency: Latency | software_cycles: RoutineCy
   crc             | 4            | 5                | 38
 }
 
+pub const special_count = 6
+
+expect Special.all.size == special_count
+
 type Width = Int where 2 <= it <= 4
 type Latency = Int where 2 <= it <= 5
 type RoutineCycles = Int where 15 <= it <= 42
