@@ -1,0 +1,59 @@
+// Decides where an instruction should go, and whether it's worth what it would evict. This is only
+// a guess about the future, so none of the strip's rules depends on it.
+import ./special { Special, special_count }
+import ./strip { Columns, Design, Strip }
+
+// The past counts for half as much after the time that it takes to load this many columns. That's
+// several loads, so that a burst which is over before a load could pay off doesn't cause a swap.
+const half_life_columns = 32
+
+// An instruction's demand is the time that its circuit has saved lately, or would have.
+pub type Policy {
+  demand: [Int; special_count] = [0; special_count],
+  half_life: Int,
+  halves_at: Int,
+}
+
+pub fn Policy.new(design: Design) -> Policy {
+  half_life = half_life_columns * design.column_cycles
+  Policy { half_life, halves_at: half_life }
+}
+
+pub fn Policy.note_use(edit self, special: Special, now: Int) {
+  while @halves_at <= now {
+    for edit demand in @demand { demand /= 2 }
+    @halves_at += @half_life
+  }
+
+  @demand[Int(special)] += special.software_cycles - special.latency
+}
+
+// Returns the first column of the best place for an instruction, or none if it's better off in
+// software.
+pub fn Policy.choose_column(self, strip: Strip, special: Special) -> Columns? {
+  claim if result is some(column) { column + special.width <= strip.design.columns }
+
+  if special.width > strip.design.columns { return none }
+  var best: Columns = 0, least = @price(strip, special, 0)
+  for column in 1..=strip.design.columns - special.width {
+    price = @price(strip, special, column)
+    if price < least { (best, least) = (column, price) }
+  }
+
+  // Without a margin, two instructions in equal demand would keep evicting each other.
+  (displaced_demand, _) = least
+  if 2 * @demand[Int(special)] > 3 * displaced_demand { best } else { none }
+}
+
+// The total demand of the instructions that a load at this column would evict, and their number.
+fn Policy.price(self, strip: Strip, special: Special, column: Columns) -> (Int, Int) {
+  var demand = 0, victims = 0
+  for other in Special.all {
+    if strip.is_in_the_way(other, special, column) {
+      demand += @demand[Int(other)]
+      victims += 1
+    }
+  }
+
+  (demand, victims)
+}

@@ -1,0 +1,57 @@
+// Demand halves every 320 cycles.
+fn strip_with(columns: Columns, units: [(Special, Columns)]) -> Strip {
+  var built = Strip(Design { columns, column_cycles: 10, stall: 0 }), now = 0
+  for (special, column) in units {
+    while not built.may_load(special, now) { now = built.run(special, 0, 0, now).resumes_at }
+    now = built.load(special, column, now).ready_at
+  }
+
+  built
+}
+
+fn policy_after(built: Strip, counts: [(Special, Int)]) -> Policy {
+  var policy = Policy(built.design)
+  for (special, count) in counts {
+    for _ in 0..count { policy.note_use(special, 0) }
+  }
+
+  policy
+}
+
+test "free columns are taken from the left, and before even an unused instruction's" {
+  built = strip_with(8, [(:reverse, 0)])
+  expect policy_after(built, [(:crc, 1)]).choose_column(built, :crc) == 2
+}
+
+test "an instruction that's wider than the strip stays in software" {
+  built = strip_with(3, [])
+  policy = policy_after(built, [(:crc, 100), (:distance, 1)])
+  expect policy.choose_column(built, :crc) is none and policy.choose_column(built, :distance) == 0
+}
+
+test "the neighbors in least demand are evicted" {
+  built = strip_with(7, [(:reverse, 0), (:interleave, 2), (:distance, 4)])
+  quiet_left = policy_after(built, [(:crc, 9), (:reverse, 1), (:interleave, 1), (:distance, 5)])
+  quiet_right = policy_after(built, [(:crc, 9), (:reverse, 5), (:interleave, 1), (:distance, 1)])
+  expect quiet_left.choose_column(built, :crc) == 0
+
+  // Columns 2 and 3 have the same victims, and a tie goes to the left.
+  expect quiet_right.choose_column(built, :crc) == 2
+}
+
+test "an eviction needs more than half as much demand again" {
+  // A use of reverse is worth 24 cycles, and one of distance 12.
+  built = strip_with(3, [(:reverse, 0)])
+  expect policy_after(built, [(:reverse, 2), (:distance, 6)]).choose_column(built, :distance)
+    is none
+  expect policy_after(built, [(:reverse, 2), (:distance, 7)]).choose_column(built, :distance) == 0
+}
+
+test "an old favorite fades" {
+  built = strip_with(4, [(:convolve, 0)])
+  var policy = policy_after(built, [(:convolve, 100)])
+  policy.note_use(:crc, 320)
+  expect policy.choose_column(built, :crc) is none
+  policy.note_use(:crc, 8 * 320)
+  expect policy.choose_column(built, :crc) == 0
+}
