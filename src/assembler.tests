@@ -1,0 +1,78 @@
+test "labels, comments and each kind of operand" {
+  source = """
+    ; a note: with a colon
+    top: set r1, -1
+      crc\tr2 , r3, r4 + 0xFf  ; another
+
+      bne r1, r15, end
+      jump r5
+    end:
+      call r14, top
+      halt
+    """
+  expect assemble(source) == [
+    Instruction { opcode: :set, d: 1, number: 0xffff_ffff },
+    Instruction { opcode: :crc, d: 2, a: 3, b: 4, number: 255 },
+    Instruction { opcode: :bne, a: 1, b: 15, number: 4 },
+    Instruction { opcode: :jump, b: 5 },
+    Instruction { opcode: :call, d: 14 },
+    Instruction { opcode: :halt },
+  ]
+}
+
+test "any instruction can be written" (
+  opcode: Opcode,
+  d: Register,
+  a: Register,
+  b: Register,
+  number: u32,
+) {
+  operand = "r{b} + {number}"
+  (fields, expected) = match opcode.form {
+    :bare => ("", Instruction { opcode })
+    :operand => (operand, Instruction { opcode, b, number })
+    :d_operand => ("r{d}, {operand}", Instruction { opcode, d, b, number })
+    :d_a_operand => ("r{d}, r{a}, {operand}", Instruction { opcode, d, a, b, number })
+    :a_b_number => ("r{a}, r{b}, {number}", Instruction { opcode, a, b, number })
+  }
+
+  expect assemble("{opcode.mnemonic} {fields}") == [expected]
+}
+
+fn problem_in(line: Str) -> Problem? {
+  _ = assemble("known:\n{line}") catch mistake {
+    expect mistake.line_number == 2
+    return mistake.problem
+  }
+
+  none
+}
+
+test "each mistake is named, with its line" {
+  expect problem_in(each(":", "r1:", "9a:", "a b:", "é:")) == :bad_label
+  expect problem_in("known: halt") == :repeated_label
+  expect problem_in(each("nop", "HALT", "a: b: halt")) == :unknown_instruction
+}
+
+test "each mistake in an operand is named" {
+  for line in ["halt r1", "out", "add r1, r2", "out 1,"] {
+    expect problem_in(line) == :wrong_field_count
+  }
+
+  for line in ["out r16", "set 1, 1", "beq r1, 0, known", "out 1 + 1"] {
+    expect problem_in(line) == :bad_register
+  }
+
+  for line in ["out 4294967296", "out -2147483649", "out 0x", "set r1,", "beq r1, r2, r3"] {
+    expect problem_in(line) == :bad_number
+  }
+
+  expect problem_in("jump unknown") == :unknown_label
+  for line in ["out 4294967295", "out -2147483648"] { expect problem_in(line) is none }
+}
+
+test "no text makes the assembler panic" (mnemonic: Opcode, rest: Text) {
+  for source in [rest, "{mnemonic.mnemonic} {rest}"] {
+    _ = assemble(source) catch _ { [] }
+  }
+}
