@@ -1,0 +1,140 @@
+// The processor. An ordinary instruction takes one cycle. So does one that runs on the strip, but
+// its result comes later, and any instruction that names that register waits for it.
+import ./alu
+import ./instruction { Instruction, register_count }
+import ./policy { Policy }
+import ./special { Special, special_count }
+import ./strip { Design, Load, Strip }
+
+pub const memory_words = 1 << 16
+
+pub type Event = output(at: Int, value: u32) | load(Load)
+
+pub type State =
+  | running
+  | halted
+  | no_instruction(index: Int)
+  | bad_address(index: Int, address: u32)
+
+pub data Tally { hardware_runs: Int = 0, software_runs: Int = 0, loads: Int = 0 }
+
+pub type Machine {
+  program: List<Instruction>,
+  memory: List<u32>,
+  registers: [u32; register_count] = [0; register_count],
+  next: Size = 0,
+  pub readonly state: State = :running,
+  pub readonly now: Int = 0,
+  // When each register's value may be used, and the latest of those times.
+  value_at: [Int; register_count] = [0; register_count],
+  quiet_at: Int = 0,
+  strip: Strip,
+  policy: Policy,
+  pub readonly tallies: [Tally; special_count] = [Tally {}; special_count],
+  // How long loads have held up the processor.
+  pub readonly stalled: Int = 0,
+  // How long the instructions so far would have taken with no strip.
+  pub readonly software_alone: Int = 0,
+} where memory.size == memory_words
+
+pub fn Machine.new(take program: List<Instruction>, design: Design) -> Machine {
+  Machine {
+    program,
+    memory: List.filled(memory_words, u32(0)),
+    strip: Strip(design),
+    policy: Policy(design),
+  }
+}
+
+// How long the instructions so far take, up to the last result.
+pub fn Machine.cycles(self) -> Int { max(@now, @quiet_at) }
+
+// Runs until the program ends or the clock reaches `limit`, and adds what happens to `events`.
+pub fn Machine.run(edit self, limit: Int, edit events: List<Event>) {
+  while @state is :running and @now < limit { @step(edit events) }
+}
+
+inline fn Machine.step(edit self, edit events: List<Event>) {
+  index = @next
+  some(current) = @program.get(index) else {
+    @state = :no_instruction(index)
+    return
+  }
+
+  Instruction { opcode, d, a, b, number } = current
+  if @now < @quiet_at {
+    @now = max(max(@now, @value_at[d]), max(@value_at[a], @value_at[b]))
+  }
+
+  left = @registers[a]
+  operand = @registers[b] +% number
+  @next = index + 1
+
+  match opcode {
+    :halt => @state = :halted
+    :out => events.push(:output(@now, operand))
+    :set => @registers[d] = operand
+    :load | :store => {
+      address = left +% operand
+      if address >= memory_words {
+        @state = :bad_address(index, address)
+      } else if opcode is :load {
+        @registers[d] = @memory[address]
+      } else {
+        @memory[address] = @registers[d]
+      }
+    }
+    :add => @registers[d] = alu.apply(:add, left, operand)
+    :sub => @registers[d] = alu.apply(:sub, left, operand)
+    :mul => @registers[d] = alu.apply(:mul, left, operand)
+    :bit_and => @registers[d] = alu.apply(:bit_and, left, operand)
+    :bit_or => @registers[d] = alu.apply(:bit_or, left, operand)
+    :xor => @registers[d] = alu.apply(:xor, left, operand)
+    :shl => @registers[d] = alu.apply(:shl, left, operand)
+    :shr => @registers[d] = alu.apply(:shr, left, operand)
+    :sar => @registers[d] = alu.apply(:sar, left, operand)
+    :jump => @next = operand
+    :call => (@registers[d], @next) = (u32.wrap(index + 1), operand)
+    :beq => if left == @registers[b] { @next = number }
+    :bne => if left != @registers[b] { @next = number }
+    :blt => if left < @registers[b] { @next = number }
+    :bge => if left >= @registers[b] { @next = number }
+    :interleave => return @run_special(:interleave, d, left, operand, edit events)
+    :reverse => return @run_special(:reverse, d, left, operand, edit events)
+    :distance => return @run_special(:distance, d, left, operand, edit events)
+    :saturate => return @run_special(:saturate, d, left, operand, edit events)
+    :convolve => return @run_special(:convolve, d, left, operand, edit events)
+    :crc => return @run_special(:crc, d, left, operand, edit events)
+  }
+
+  @registers[0] = 0
+  @now += 1
+  @software_alone += 1
+}
+
+fn Machine.run_special(
+  edit self,
+  special: Special,
+  d: instruction.Register,
+  a: u32,
+  b: u32,
+  edit events: List<Event>,
+) {
+  // A load is only considered when its instruction is wanted again, so a last use never causes one.
+  @policy.note_use(special, @now)
+  edit tally = @tallies[Int(special)]
+  if @strip.may_load(special, @now) and @policy.choose_column(@strip, special) is some(column) {
+    load = @strip.load(special, column, @now)
+    events.push(:load(load))
+    tally.loads += 1
+    @stalled += load.resumes_at - load.begins_at
+    @now = load.resumes_at
+  }
+
+  run = @strip.run(special, a, b, @now)
+  if run.in_hardware { tally.hardware_runs += 1 } else { tally.software_runs += 1 }
+  if d != 0 { (@registers[d], @value_at[d]) = (run.value, run.value_at) }
+  @quiet_at = max(@quiet_at, run.value_at)
+  @now = run.resumes_at
+  @software_alone += special.software_cycles
+}

@@ -1,0 +1,95 @@
+import ./assembler
+
+const no_strip = Design { columns: 0, column_cycles: 1, stall: 0 }
+
+fn finish(source: Str, design: Design = no_strip) -> (Machine, List<Event>) {
+  var machine = Machine(assembler.assemble(source), design), events = List<Event>()
+  machine.run(1_000_000, edit events)
+  (machine, events)
+}
+
+fn outputs(events: [Event]) -> List<u32> {
+  events.filter_map(event => if event is :output(_, value) { value } else { none })
+}
+
+fn prints(source: Str) -> List<u32> { outputs(finish(source).1) }
+
+test "each arithmetic opcode does its own operation" {
+  cases: List<(Str, u32)> = [
+    ("add", 0xf000_000b),
+    ("sub", 0xf000_0001),
+    ("mul", 0xb000_001e),
+    ("and", 4),
+    ("or", 0xf000_0007),
+    ("xor", 0xf000_0003),
+    ("shl", 0xc0),
+    ("shr", 0x0780_0000),
+    ("sar", 0xff80_0000),
+  ]
+
+  for (mnemonic, expected) in cases {
+    expect prints("set r1, 0xf0000006\nset r2, 2\n{mnemonic} r3, r1, r2 + 3\nout r3") == [expected]
+  }
+}
+
+test "branches compare without signs" {
+  cases = [("beq", [0, 1, 0]), ("bne", [1, 0, 1]), ("blt", [1, 0, 0]), ("bge", [0, 1, 1])]
+  for (mnemonic, taken) in cases {
+    for i, left in [1, 2, -1] {
+      source = "set r1, {left}\nset r2, 2\n{mnemonic} r1, r2, yes\nout 0\nhalt\nyes: out 1"
+      expect prints(source) == [u32(taken[i])]
+    }
+  }
+}
+
+test "a call returns through its register" {
+  expect prints("call r9, twice\nout 2\nhalt\ntwice: out 1\njump r9") == [1, 2]
+}
+
+test "register 0 stays zero" {
+  expect prints("{each("set r0, 5", "crc r0, r0, 1", "call r0, 1")}\nout r0") == [0]
+}
+
+test "memory starts as zeros, and keeps what's stored up to its last word" {
+  expect prints(
+    "set r1, 7\nload r2, r0, 65535\nout r2\nstore r1, r1, 65528\nload r2, r0, 65535\nout r2"
+  ) == [0, 7]
+}
+
+test "a program ends by halting, or by a fault" {
+  expect finish("halt").0.state == :halted
+  expect finish("").0.state == :no_instruction(0)
+  expect finish("jump -1").0.state == :no_instruction(0xffff_ffff)
+  expect finish("out 1\n{each("load", "store")} r1, r0, 65536").0.state == :bad_address(1, 65536)
+  expect finish("again: jump again").0.state == :running
+}
+
+test "the timing of a load, worked by hand" {
+  // Two fallbacks of 30 cycles lose the 56 that the load takes. It stalls for 14, and two more
+  // fallbacks outlast it. The fifth use runs on the strip, and `out` waits a cycle for its result.
+  source = "interleave r1, r0, 1\n".repeat(5) + "out r1\nhalt"
+  (machine, events) = finish(source, Design { columns: 2, column_cycles: 28, stall: 25 })
+  load = Load {
+    special: :interleave,
+    column: 0,
+    lost: 56,
+    begins_at: 60,
+    resumes_at: 74,
+    ready_at: 116,
+  }
+
+  expect events == [:load(load), :output(136, 2)]
+  expect (machine.cycles(), machine.software_alone, machine.stalled) == (138, 152, 14)
+  expect machine.tallies[0] == Tally { hardware_runs: 1, software_runs: 4, loads: 1 }
+}
+
+test "a result is waited for only by an instruction that names its register" {
+  // The second crc stalls for the whole load, and starts on the strip at cycle 42.
+  design = Design { columns: 4, column_cycles: 1, stall: 100 }
+  cases = [("set r2, 1", 44), ("set r1, 1", 48), ("add r2, r1, 0", 48), ("set r2, r1", 48)]
+  for (between, at) in cases {
+    (machine, events) = finish("crc r1, r0, 1\ncrc r1, r0, 1\n{between}\nout 0\nhalt", design)
+    expect events[1] == :output(at, 0)
+    expect machine.cycles() == max(at + 2, 47)
+  }
+}
