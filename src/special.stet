@@ -2,20 +2,21 @@
 // words, a and b, and gives one.
 
 // An instruction's circuit covers `width` adjacent columns of the strip, and gives its result
-// `latency` cycles after it starts. Its software equivalent takes `software_cycles`.
-pub table Special | width: Width | latency: Latency | software_cycles: RoutineCycles {
+// `latency` cycles after it starts. Its software equivalent takes `software_cycles`. Its
+// `letter` stands for it in a picture of the strip.
+pub table Special | letter: u8 | width: Width | latency: Latency | software_cycles: RoutineCycles {
   // Puts a's low 16 bits in the even positions, and b's in the odd ones.
-  interleave      | 2            | 2                | 30
+  interleave      | 'I'        | 2            | 2                | 30
   // Reverses the order of a's bits, and shifts them right by b modulo 32, as an FFT's index needs.
-  reverse         | 2            | 2                | 26
+  reverse         | 'R'        | 2            | 2                | 26
   // Counts the bits in which a and b differ, as a search for a sync word does.
-  distance        | 3            | 3                | 15
+  distance        | 'D'        | 3            | 3                | 15
   // Adds the four signed bytes of a to those of b, stopping at -128 and 127, to combine soft bits.
-  saturate        | 3            | 2                | 19
+  saturate        | 'S'        | 3            | 2                | 19
   // Convolves a's bits with the eight taps in b's low byte, as a convolutional encoder does.
-  convolve        | 4            | 4                | 42
+  convolve        | 'V'        | 4            | 4                | 42
   // Adds b's low byte to the CRC-24A in a's low 24 bits.
-  crc             | 4            | 5                | 38
+  crc             | 'C'        | 4            | 5                | 38
 }
 
 pub const special_count = 6

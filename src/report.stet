@@ -1,0 +1,94 @@
+// The strip's history, written as it happens, and the summary of a run.
+import unicode
+import ./machine { Event, Machine }
+import ./special { Special }
+import ./strip { Columns, Load }
+
+const cycle_width = 13
+const empty = '.'
+
+// Draws the strip with a letter for each column, which is in lower case while it's loading.
+pub type History { picture: List<u8>, loading: Load? = none }
+
+pub fn History.new(columns: Columns) -> History { History { picture: List.filled(columns, empty) } }
+
+pub fn History.heading(self) -> Text {
+  "{"cycle".pad_start(cycle_width)}  {"strip".pad_end(@picture.size)}  event\n"
+}
+
+pub fn History.add(edit self, event: Event, edit text: Text) {
+  match event {
+    :output(at, value) => {
+      @advance(at, edit text)
+      @add_line(at, "out 0x{value.hex(8)}", edit text)
+    }
+    :load(load) => {
+      @advance(load.begins_at, edit text)
+      for special in Special.all { @evict_for(load, special, edit text) }
+      @draw(load, load.special.letter.lower_ascii())
+      @loading = load
+      cost = load.ready_at - load.begins_at
+      reason = "lost {load.lost.with_commas()}, costs {cost.with_commas()}"
+      @add_line(load.begins_at, "load {load.special.name} ({reason})", edit text)
+    }
+  }
+}
+
+// Reports the end of the load that's in progress, if that has come.
+pub fn History.advance(edit self, now: Int, edit text: Text) {
+  if @loading is some(load) and load.ready_at <= now {
+    @draw(load, load.special.letter)
+    @add_line(load.ready_at, "{load.special.name} is ready", edit text)
+    @loading = none
+  }
+}
+
+fn History.evict_for(edit self, load: Load, special: Special, edit text: Text) {
+  if not @picture[load.column..load.column + load.special.width].has(special.letter) { return }
+  for edit letter in @picture {
+    if letter == special.letter { letter = empty }
+  }
+
+  @add_line(load.begins_at, "evict {special.name}", edit text)
+}
+
+fn History.draw(edit self, load: Load, letter: u8) {
+  @picture[load.column..load.column + load.special.width].fill(letter)
+}
+
+fn History.add_line(self, at: Int, message: Str, edit text: Text) {
+  picture = @picture.utf8_lossy().pad_end("strip".size)
+  text.add("{at.with_commas().pad_start(cycle_width)}  {picture}  {message}\n")
+}
+
+pub fn summary(ran: Machine) -> Text { "{instruction_table(ran)}\n{time_table(ran)}" }
+
+fn instruction_table(ran: Machine) -> Text {
+  var rows: List<List<Text>> = [
+    ["instruction", "loads", "in hardware", "in software", "cycles lost"],
+  ]
+  for special in Special.all {
+    tally = ran.tallies[Int(special)]
+    lost = tally.software_runs * (special.software_cycles - special.latency)
+    counts = [tally.loads, tally.hardware_runs, tally.software_runs, lost]
+    rows.push(["{Char(special.letter)} {special.name}"] + counts.map(count => count.with_commas()))
+  }
+
+  unicode.format_table(rows, [:left, :right, :right, :right, :right])
+}
+
+fn time_table(ran: Machine) -> Text {
+  saved = ran.software_alone - ran.cycles()
+  share = if saved == 0 { 0.0 } else { 100.0 * F64(saved) / F64(ran.software_alone) }
+  rows: List<List<Text>> = [
+    ["software alone", ran.software_alone.with_commas(), "cycles"],
+    [
+      "with the strip",
+      ran.cycles().with_commas(),
+      "cycles, {ran.stalled.with_commas()} of them stalled by loads",
+    ],
+    ["time saved", saved.with_commas(), "cycles ({share.to_fixed(1)}%)"],
+  ]
+
+  unicode.format_table(rows, [:left, :right])
+}
