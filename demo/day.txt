@@ -15,20 +15,26 @@
       491,038  IIvvvv..  load convolve (lost 34,428, costs 2,000)
       493,038  IIVVVV..  convolve is ready
       876,966  IIVVVV..  out 0x9d661688
-    3,516,969  IIVVVV..  out 0xf0e8dd9c
-    3,544,431  II......  evict convolve
-    3,544,431  IIddd...  load distance (lost 14,976, costs 1,500)
-    3,545,931  IIDDD...  distance is ready
-    3,714,246  IIDDD...  out 0xf0edc0b9
+      971,879  II......  evict convolve
+      971,879  II..cccc  load crc (lost 71,709, costs 2,000)
+      973,879  II..CCCC  crc is ready
+      975,594  ....CCCC  evict interleave
+      975,594  vvvvCCCC  load convolve (lost 2,014, costs 2,000)
+      977,594  VVVVCCCC  convolve is ready
+    2,219,586  VVVVCCCC  out 0xf0e8dd9c
+    2,257,982  VVVV....  evict crc
+    2,257,982  VVVVddd.  load distance (lost 20,940, costs 1,500)
+    2,259,482  VVVVDDD.  distance is ready
+    2,423,324  VVVVDDD.  out 0xf0edc0b9
 
 instruction   loads  in hardware  in software  cycles lost
-I interleave      1       59,957           43        1,204
+I interleave      1       31,062       28,938      810,264
 R reverse         1       19,944           56        1,344
-D distance        2       38,523        1,477       17,724
+D distance        2       38,026        1,974       23,688
 S saturate        1       19,873          127        2,159
-V convolve        1      119,061          939       35,682
-C crc             0            0       60,016    1,980,528
+V convolve        2      118,983        1,017       38,646
+C crc             1       57,825        2,191       72,303
 
 software alone  11,530,654  cycles
-with the strip   3,714,248  cycles, 2,125 of them stalled by loads
-time saved       7,816,406  cycles (67.8%)
+with the strip   2,423,326  cycles, 3,125 of them stalled by loads
+time saved       9,107,328  cycles (79.0%)

@@ -45,15 +45,48 @@ pub fn Policy.choose_column(self, strip: Strip, special: Special) -> Columns? {
   if 2 * @demand[Int(special)] > 3 * displaced_demand { best } else { none }
 }
 
-// The total demand of the instructions that a load at this column would evict, and their number.
+// What a load at this column would cost the instructions that it evicts, and their number.
 fn Policy.price(self, strip: Strip, special: Special, column: Columns) -> (Int, Int) {
-  var demand = 0, victims = 0
+  var demand = 0, victims = 0, last_victim = special
   for other in Special.all {
     if strip.is_in_the_way(other, special, column) {
       demand += @demand[Int(other)]
       victims += 1
+      last_victim = other
     }
   }
 
+  // Otherwise a favorite in the middle of the strip would keep out one that fits beside it. Several
+  // victims aren't priced this way, since they might all be counting on the same columns.
+  if victims == 1 and @price_of_move(strip, last_victim, special, column) is some(price) {
+    demand = min(demand, price)
+  }
+
   (demand, victims)
+}
+
+// What it would cost for `victim` to come back in another place, once `special` has this column.
+fn Policy.price_of_move(
+  self,
+  strip: Strip,
+  victim: Special,
+  special: Special,
+  column: Columns,
+) -> Int? {
+  var least: Int? = none
+  for place in 0..=strip.design.columns - victim.width {
+    if place < column + special.width and column < place + victim.width { continue }
+
+    // It has to lose the cost of a load first, and loses about as much again while it loads.
+    var price = 2 * strip.design.load_cycles(victim)
+    for other in Special.all {
+      if other != victim and strip.is_in_the_way(other, victim, place) {
+        price += @demand[Int(other)]
+      }
+    }
+
+    least = min(price, least else price)
+  }
+
+  least
 }

@@ -55,3 +55,25 @@ test "an old favorite fades" {
   policy.note_use(:crc, 8 * 320)
   expect policy.choose_column(built, :crc) == 0
 }
+
+test "a favorite is pushed aside only if there's room for both" {
+  counts: List<(Special, Int)> = [(:distance, 100), (:crc, 10)]
+  roomy = strip_with(7, [(:distance, 2)])
+  expect policy_after(roomy, counts).choose_column(roomy, :crc) == 0
+
+  tight = strip_with(6, [(:distance, 2)])
+  expect policy_after(tight, counts).choose_column(tight, :crc) is none
+}
+
+test "a move has to be worth the reload, and whatever that evicts in turn" {
+  built = strip_with(8, [(:interleave, 0), (:convolve, 2)])
+  for (interleaves, crcs, expected) in [
+    (0, 3, false),
+    (0, 4, true),
+    (10, 16, false),
+    (10, 17, true),
+  ] {
+    policy = policy_after(built, [(:convolve, 100), (:interleave, interleaves), (:crc, crcs)])
+    expect policy.choose_column(built, :crc) == if expected { 4 } else { none }
+  }
+}
