@@ -123,7 +123,7 @@ fn Machine.run_special(
   // A load is only considered when its instruction is wanted again, so a last use never causes one.
   @policy.note_use(special, @now)
   edit tally = @tallies[Int(special)]
-  if @strip.may_load(special, @now) and @policy.choose_column(@strip, special) is some(column) {
+  if @strip.may_load(special, @now) and @policy.decide(@strip, special, @now) is some(column) {
     load = @strip.load(special, column, @now)
     events.push(:load(load))
     tally.loads += 1

@@ -12,6 +12,8 @@ pub type Policy {
   demand: [Int; special_count] = [0; special_count],
   half_life: Int,
   halves_at: Int,
+  // When each instruction that was refused a place may ask again.
+  retry_at: [Int; special_count] = [0; special_count],
 }
 
 pub fn Policy.new(design: Design) -> Policy {
@@ -28,9 +30,20 @@ pub fn Policy.note_use(edit self, special: Special, now: Int) {
   @demand[Int(special)] += special.software_cycles - special.latency
 }
 
+// Returns the column at which to load an instruction now, if any. Demand changes slowly and the
+// search isn't cheap, so a refusal stands for the time that one column takes to load.
+pub fn Policy.decide(edit self, strip: Strip, special: Special, now: Int) -> Columns? {
+  claim if result is some(column) { column + special.width <= strip.design.columns }
+
+  if now < @retry_at[Int(special)] { return none }
+  choice = @choose_column(strip, special)
+  if choice is none { @retry_at[Int(special)] = now + strip.design.column_cycles }
+  choice
+}
+
 // Returns the first column of the best place for an instruction, or none if it's better off in
 // software.
-pub fn Policy.choose_column(self, strip: Strip, special: Special) -> Columns? {
+fn Policy.choose_column(self, strip: Strip, special: Special) -> Columns? {
   claim if result is some(column) { column + special.width <= strip.design.columns }
 
   if special.width > strip.design.columns { return none }

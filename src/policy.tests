@@ -77,3 +77,12 @@ test "a move has to be worth the reload, and whatever that evicts in turn" {
     expect policy.choose_column(built, :crc) == if expected { 4 } else { none }
   }
 }
+
+test "a refusal stands for one column's time" {
+  built = strip_with(4, [(:convolve, 0)])
+  var policy = policy_after(built, [(:convolve, 1), (:crc, 1)])
+  expect policy.decide(built, :crc, 0) is none
+  policy.note_use(:crc, 1)
+  expect policy.decide(built, :crc, 9) is none
+  expect policy.decide(built, :crc, 10) == 0
+}
