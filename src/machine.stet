@@ -36,6 +36,15 @@ pub type Machine {
   // How long the instructions so far would have taken with no strip.
   pub readonly software_alone: Int = 0,
 } where memory.size == memory_words
+  // Apart from the stalls for loads, nothing finishes later than it would in software alone.
+  claim max(@now, @quiet_at) <= @software_alone + @stalled
+  claim every at in @value_at { at <= @quiet_at }
+  claim every each: Special {
+    if @strip.units[Int(each)] is some(unit) { unit.busy_until <= @software_alone + @stalled }
+  }
+  // Each stall was paid for by time that software would have taken anyway.
+  claim every lost in @strip.lost { lost >= 0 }
+  claim @stalled + @strip.lost.sum() <= @software_alone
 
 pub fn Machine.new(take program: List<Instruction>, design: Design) -> Machine {
   Machine {
@@ -47,7 +56,15 @@ pub fn Machine.new(take program: List<Instruction>, design: Design) -> Machine {
 }
 
 // How long the instructions so far take, up to the last result.
-pub fn Machine.cycles(self) -> Int { max(@now, @quiet_at) }
+pub fn Machine.cycles(self) -> Int {
+  // The strip never makes a program more than twice as slow.
+  claim result <= 2 * @software_alone
+
+  // The stalls for loads are all that it can cost.
+  claim result <= @software_alone + @stalled
+
+  max(@now, @quiet_at)
+}
 
 // Runs until the program ends or the clock reaches `limit`, and adds what happens to `events`.
 pub fn Machine.run(edit self, limit: Int, edit events: List<Event>) {

@@ -42,7 +42,14 @@ spec fn holds(units: [Unit?; special_count], special: Special, column: Int) -> B
   units[Int(special)] is some(unit) and unit.column <= column < unit.column + special.width
 }
 
-pub fn Strip.new(design: Design) -> Strip { Strip { design } }
+pub fn Strip.new(design: Design) -> Strip {
+  claim result.design == design
+  claim every each: Special {
+    result.units[Int(each)] is none and result.lost[Int(each)] == 0
+  }
+
+  Strip { design }
+}
 
 // The processor goes on at `resumes_at`, and may use the value from `value_at`.
 pub data Run { value: u32, in_hardware: Bool, resumes_at: Int, value_at: Int }
@@ -131,6 +138,11 @@ pub fn Strip.load(edit self, special: Special, column: Columns, now: Int) -> Loa
   claim every each: Special {
     @lost[Int(each)] == if each == special { 0 } else { old @lost[Int(each)] }
   }
+
+  // What's reported is what was done.
+  claim result.special == special and result.column == column
+  claim @units[Int(special)] is some(unit) and unit.column == column
+  claim result.lost == old @lost[Int(special)]
 
   // It can't be used until each of its columns has had its time.
   claim @units[Int(special)] is some(unit) and unit.ready_at == result.ready_at
