@@ -150,3 +150,19 @@ test "so do runs that are crowded with evictions" {
   design = Design { columns: each(4, 7), column_cycles: each(1, 5), stall: each(0, 25, 100) }
   expect List.filled_by(20, seed => check(workload(u32(seed)), design)).sum() > 100
 }
+
+// A policy could keep every rule and still spend the whole day swapping.
+test "a steady workload settles, and then causes no more loads" (seed: u32, columns: Narrow) {
+  set_time_limit(120s)
+  var rng = random.new(seed), source = "again:\n"
+  for _ in 0..=rng.below(12) {
+    source.add("{Special.all[rng.below(Special.all.size)].name} r1, r2, 0\n")
+  }
+
+  design = Design { columns, column_cycles: 100, stall: 25 }
+  var ran = Machine(assembler.assemble(source + "jump again"), design), events = List<Event>()
+  ran.run(100_000, edit events)
+  events.clear()
+  ran.run(200_000, edit events)
+  expect events == []
+}
