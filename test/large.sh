@@ -1,0 +1,30 @@
+#!/bin/sh
+# Runs a large program, and a long one, through the built program, $PROGRAM.
+set -eu
+
+# A million instructions, each with a label.
+awk 'BEGIN { for (i = 0; i < 1000000; i++) print "at_" i ": crc r1, r1, at_" i; print "halt" }' > large.s
+"$PROGRAM" assemble large.s > large.bin
+[ "$(wc -c < large.bin)" -eq 8000008 ]
+"$PROGRAM" run large.bin --columns 64 > report
+grep -q '^software alone  38,000,001 ' report
+
+# Two instructions take turns on a strip that has room for one, a hundred thousand times.
+"$PROGRAM" assemble - > swaps.bin <<'END'
+        set r3, 100000
+round:  set r2, 50
+first:  crc r1, r1, r2
+        sub r2, r2, 1
+        bne r2, r0, first
+        set r2, 50
+second: convolve r4, r1, 0x6d
+        sub r2, r2, 1
+        bne r2, r0, second
+        sub r3, r3, 1
+        bne r3, r0, round
+        halt
+END
+"$PROGRAM" run swaps.bin --columns 4 --column-cycles 2 > history
+[ "$(grep -c '  load ' history)" -eq 200000 ]
+[ "$(grep -c '  evict ' history)" -eq 199999 ]
+grep -q '^software alone  420,400,002 ' history
