@@ -16,7 +16,7 @@ fn workload(seed: u32) -> List<Use> {
   var rng = random.new(seed), uses = List<Use>()
   for _ in 0..8 {
     mix = List.filled_by(1 + rng.below(3), _ => Special.all[rng.below(Special.all.size)])
-    for _ in 0..rng.below(150) {
+    for _ in 0..rng.below(400) {
       special = mix[rng.below(mix.size)]
       uses.push(Use { special, d: rng.below(4), a: rng.below(4), is_printed: rng.below(8) == 0 })
     }
@@ -148,18 +148,22 @@ test "a run keeps every rule, and takes the model's time" (
 
 test "so do runs that are crowded with evictions" {
   design = Design { columns: each(4, 7), column_cycles: each(1, 5), stall: each(0, 25, 100) }
-  expect List.filled_by(20, seed => check(workload(u32(seed)), design)).sum() > 100
+  expect List.filled_by(30, seed => check(workload(u32(seed)), design)).sum() > 100
 }
 
 // A policy could keep every rule and still spend the whole day swapping.
-test "a steady workload settles, and then causes no more loads" (seed: u32, columns: Narrow) {
+test "a steady workload settles, and then causes no more loads" (
+  seed: u32,
+  columns: Narrow,
+  is_quick: Bool,
+) {
   set_time_limit(120s)
   var rng = random.new(seed), source = "again:\n"
   for _ in 0..=rng.below(12) {
     source.add("{Special.all[rng.below(Special.all.size)].name} r1, r2, 0\n")
   }
 
-  design = Design { columns, column_cycles: 100, stall: 25 }
+  design = Design { columns, column_cycles: if is_quick { 1 } else { 100 }, stall: 25 }
   var ran = Machine(assembler.assemble(source + "jump again"), design), events = List<Event>()
   ran.run(100_000, edit events)
   events.clear()

@@ -7,6 +7,9 @@ import ./strip { Columns, Design, Strip }
 // several loads, so that a burst which is over before a load could pay off doesn't cause a swap.
 const half_life_columns = 32
 
+// Even where loads are quick, it has to remember a loop that has a few dozen routines in it.
+const min_half_life = 2000
+
 // An instruction's demand is the time that its circuit has saved lately, or would have.
 pub type Policy {
   demand: [Int; special_count] = [0; special_count],
@@ -17,7 +20,7 @@ pub type Policy {
 }
 
 pub fn Policy.new(design: Design) -> Policy {
-  half_life = half_life_columns * design.column_cycles
+  half_life = max(half_life_columns * design.column_cycles, min_half_life)
   Policy { half_life, halves_at: half_life }
 }
 

@@ -1,4 +1,4 @@
-// Demand halves every 320 cycles.
+// Demand halves every 2000 cycles.
 fn strip_with(columns: Columns, units: [(Special, Columns)]) -> Strip {
   var built = Strip(Design { columns, column_cycles: 10, stall: 0 }), now = 0
   for (special, column) in units {
@@ -50,9 +50,9 @@ test "an eviction needs more than half as much demand again" {
 test "an old favorite fades" {
   built = strip_with(4, [(:convolve, 0)])
   var policy = policy_after(built, [(:convolve, 100)])
-  policy.note_use(:crc, 320)
+  policy.note_use(:crc, 2000)
   expect policy.choose_column(built, :crc) is none
-  policy.note_use(:crc, 8 * 320)
+  policy.note_use(:crc, 8 * 2000)
   expect policy.choose_column(built, :crc) == 0
 }
 

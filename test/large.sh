@@ -9,14 +9,15 @@ awk 'BEGIN { for (i = 0; i < 1000000; i++) print "at_" i ": crc r1, r1, at_" i; 
 "$PROGRAM" run large.bin --columns 64 > report
 grep -q '^software alone  38,000,001 ' report
 
-# Two instructions take turns on a strip that has room for one, a hundred thousand times.
+# Two instructions take turns on a strip that has room for one, a hundred thousand times. Each
+# turn outlasts the half-life of demand, so each causes a swap.
 "$PROGRAM" assemble - > swaps.bin <<'END'
         set r3, 100000
-round:  set r2, 50
+round:  set r2, 200
 first:  crc r1, r1, r2
         sub r2, r2, 1
         bne r2, r0, first
-        set r2, 50
+        set r2, 200
 second: convolve r4, r1, 0x6d
         sub r2, r2, 1
         bne r2, r0, second
@@ -27,4 +28,4 @@ END
 "$PROGRAM" run swaps.bin --columns 4 --column-cycles 2 > history
 [ "$(grep -c '  load ' history)" -eq 200000 ]
 [ "$(grep -c '  evict ' history)" -eq 199999 ]
-grep -q '^software alone  420,400,002 ' history
+grep -q '^software alone  1,680,400,002 ' history
