@@ -46,6 +46,7 @@ type Model {
   value_at: [Int; 4] = [0; 4],
   lost: [Int; 6] = [0; 6],
   tallies: [Tally; 6] = [Tally {}; 6],
+  stalled: Int = 0,
 }
 
 fn Model.load(edit self, load: Load) {
@@ -69,7 +70,12 @@ fn Model.load(edit self, load: Load) {
 
   @lost[Int(special)] = 0
   @tallies[Int(special)].loads += 1
-  @now += cost * @design.stall / 100
+
+  // The wait for what was evicted is over by now, and isn't part of the stall.
+  stall = cost * @design.stall / 100
+  @stalled += stall
+  @now += stall
+  expect load.resumes_at == @now
 }
 
 fn Model.run(edit self, use: Use) {
@@ -123,6 +129,7 @@ fn check(uses: [Use], design: Design) -> Int {
   }
 
   expect seen == events.size and ran.tallies == model.tallies
+  expect ran.stalled == model.stalled
   expect model.value_at.all(at => at <= ran.cycles())
   expect ran.cycles() == model.now + 1 or model.value_at.has(ran.cycles())
 
