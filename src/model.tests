@@ -1,8 +1,9 @@
 // Checks whole runs against a slow model that keeps the strip a column at a time. The model takes
-// only the choice of each load from the machine, and works out every time and count for itself.
+// nothing from the machine, and works out every choice, time and count for itself.
 import random
 import ./assembler
 import ./machine { Event, Machine, Tally }
+import ./model_policy { Chooser, owners_of }
 import ./special { Special }
 import ./strip { Design, Load }
 
@@ -42,44 +43,52 @@ data Column { owner: Special? = none, ready_at: Int = 0, busy_until: Int = 0 }
 type Model {
   design: Design,
   columns: List<Column>,
+  chooser: Chooser,
   now: Int = 0,
   value_at: [Int; 4] = [0; 4],
   lost: [Int; 6] = [0; 6],
   tallies: [Tally; 6] = [Tally {}; 6],
   stalled: Int = 0,
+  loads: List<Load> = [],
 }
 
-fn Model.load(edit self, load: Load) {
-  special = load.special
+fn Model.owners(self) -> List<Special?> { @columns.map(column => column.owner) }
+
+fn Model.consider_load(edit self, special: Special) {
+  @chooser.note_use(special, @now)
   cost = special.width * @design.column_cycles
-  expect load.lost == @lost[Int(special)] and load.lost >= cost
-  expect @columns.all(column => column.owner != special and column.ready_at <= @now)
+  if @lost[Int(special)] < cost { return }
+  if @columns.any(column => column.owner == special or column.ready_at > @now) { return }
+  first = @chooser.choose(@owners(), special, @now) else return
 
-  place = copy @columns[load.column..load.column + special.width]
-  for column in place { @now = max(@now, column.busy_until) }
-  expect (load.begins_at, load.ready_at) == (@now, @now + cost)
-
-  for edit column in @columns {
-    if place.any(taken => taken.owner == column.owner) { column = Column {} }
+  for column in @columns[first..first + special.width] { @now = max(@now, column.busy_until) }
+  for victim in owners_of(@owners(), special, first) {
+    for edit column in @columns {
+      if column.owner == victim { column = Column {} }
+    }
   }
 
-  @columns[load.column..load.column + special.width].fill(Column {
-    owner: special,
-    ready_at: @now + cost,
-  })
-
-  @lost[Int(special)] = 0
-  @tallies[Int(special)].loads += 1
+  @columns[first..first + special.width].fill(Column { owner: special, ready_at: @now + cost })
 
   // The wait for what was evicted is over by now, and isn't part of the stall.
   stall = cost * @design.stall / 100
+  @loads.push(Load {
+    special,
+    column: first,
+    lost: replace(edit @lost[Int(special)], 0),
+    begins_at: @now,
+    resumes_at: @now + stall,
+    ready_at: @now + cost,
+  })
+
+  @tallies[Int(special)].loads += 1
   @stalled += stall
   @now += stall
-  expect load.resumes_at == @now
 }
 
 fn Model.run(edit self, use: Use) {
   special = use.special
+  @consider_load(special)
   ready = @columns.count(column => column.owner == special and column.ready_at <= @now)
   if ready == special.width {
     @value_at[use.d] = @now + special.latency
@@ -106,29 +115,26 @@ fn outputs(events: [Event]) -> List<u32> {
 // Returns the number of loads.
 fn check(uses: [Use], design: Design) -> Int {
   (ran, events) = finish(uses, design)
-  var model = Model { design, columns: List.filled(design.columns, Column {}) }, seen = 0
+  var model = Model {
+    design,
+    columns: List.filled(design.columns, Column {}),
+    chooser: Chooser(design.column_cycles),
+  }
+
+  var printed_at = List<Int>()
   for use in uses {
     model.now = max(model.now, max(model.value_at[use.d], model.value_at[use.a]))
-
-    // A load begins with the use that asks for it, or else once what it evicts has finished.
-    if events.get(seen) is some(:load(load)) and load.special == use.special {
-      place = model.columns[load.column..load.column + load.special.width]
-      if load.begins_at <= model.now or place.any(column => column.busy_until == load.begins_at) {
-        model.load(load)
-        seen += 1
-      }
-    }
-
     model.run(use)
     if use.is_printed {
       model.now = max(model.now, model.value_at[use.d])
-      expect events[seen] is :output(at, _) and at == model.now
-      seen += 1
+      printed_at.push(model.now)
       model.now += 1
     }
   }
 
-  expect seen == events.size and ran.tallies == model.tallies
+  expect events.filter_map(event => if event is :load(load) { load } else { none }) == model.loads
+  expect events.filter_map(event => if event is :output(at, _) { at } else { none }) == printed_at
+  expect ran.tallies == model.tallies
   expect ran.stalled == model.stalled
   expect model.value_at.all(at => at <= ran.cycles())
   expect ran.cycles() == model.now + 1 or model.value_at.has(ran.cycles())
