@@ -1,55 +1,105 @@
 // Checks whole runs against a slow model that keeps the strip a column at a time. The model takes
-// nothing from the machine, and works out every choice, time and count for itself.
+// nothing from the machine, and works out every value, choice, time and count for itself.
 import random
 import ./assembler
-import ./machine { Event, Machine, Tally }
+import ./hardware
+import ./instruction { Instruction }
+import ./machine { Event, Machine, State, Tally }
 import ./model_policy { Chooser, owners_of }
 import ./special { Special }
 import ./strip { Design, Load }
-
-type Few = Int where 0 <= it <= 3
-
-// A special instruction on four registers, so that it often needs a result that's on its way.
-data Use { special: Special, d: Few, a: Few, is_printed: Bool }
-
-// Generated lists are short, so a seed gives phases that are long enough to cause loads.
-fn workload(seed: u32) -> List<Use> {
-  var rng = random.new(seed), uses = List<Use>()
-  for _ in 0..8 {
-    mix = List.filled_by(1 + rng.below(3), _ => Special.all[rng.below(Special.all.size)])
-    for _ in 0..rng.below(400) {
-      special = mix[rng.below(mix.size)]
-      uses.push(Use { special, d: rng.below(4), a: rng.below(4), is_printed: rng.below(8) == 0 })
-    }
-  }
-
-  uses
-}
-
-fn finish(uses: [Use], design: Design) -> (Machine, List<Event>) {
-  var source = ""
-  for index, use in uses {
-    source.add("{use.special.name} r{use.d + 1}, r{use.a + 1}, {index * 1_000_003}\n")
-    if use.is_printed { source.add("out r{use.d + 1}\n") }
-  }
-
-  var ran = Machine(assembler.assemble(source + "halt"), design), events = List<Event>()
-  ran.run(Int.max_value(), edit events)
-  (ran, events)
-}
+import ./workload { Ending, draw_program }
 
 data Column { owner: Special? = none, ready_at: Int = 0, busy_until: Int = 0 }
 
-type Model {
+data Model {
   design: Design,
   columns: List<Column>,
   chooser: Chooser,
+  registers: [u32; 16] = [0; 16],
+  memory: Map<u32, u32> = Map(),
+  next: Int = 0,
+  state: State = :running,
   now: Int = 0,
-  value_at: [Int; 4] = [0; 4],
+  value_at: [Int; 16] = [0; 16],
+  last_result_at: Int = 0,
   lost: [Int; 6] = [0; 6],
   tallies: [Tally; 6] = [Tally {}; 6],
   stalled: Int = 0,
-  loads: List<Load> = [],
+  software_alone: Int = 0,
+  events: List<Event> = [],
+}
+
+fn run_model(program: [Instruction], design: Design, limit: Int) -> Model {
+  var model = Model {
+    design,
+    columns: List.filled(design.columns, Column {}),
+    chooser: Chooser(design.column_cycles),
+  }
+
+  while model.state is :running and model.now < limit {
+    if program.get(model.next) is some(current) {
+      model.step(current)
+    } else {
+      model.state = :no_instruction(model.next)
+    }
+  }
+
+  model
+}
+
+fn Model.cycles(self) -> Int { max(@now, @last_result_at) }
+
+fn Model.step(edit self, current: Instruction) {
+  Instruction { opcode, d, a, b, number } = current
+  while [d, a, b].any(register => @value_at[register] > @now) { @now += 1 }
+
+  index = @next
+  @next += 1
+  (left, right) = (@registers[a], @registers[b])
+  x = right +% number
+  if Special.from_name(opcode.mnemonic) is some(special) {
+    @consider_load(special)
+    @run_special(special, d)
+    @write(d, hardware.compute(special, left, x))
+    return
+  }
+
+  shift = 2.pow(Int(x) % 32)
+  match opcode {
+    :halt => @state = :halted
+    :out => @events.push(:output(@now, x))
+    :set => @write(d, x)
+    :load | :store if left +% x > 65_535 => @state = :bad_address(index, left +% x)
+    :load => @write(d, @memory.get(left +% x) else 0)
+    :store => @memory[left +% x] = @registers[d]
+    :add => @write(d, Int(left) + x)
+    :sub => @write(d, Int(left) - x)
+    :mul => @write(d, left *% x)
+    :bit_and => @write(d, left & x)
+    :bit_or => @write(d, left | x)
+    :xor => @write(d, left ^ x)
+    :shl => @write(d, left * shift)
+    :shr => @write(d, left / shift)
+    :sar => @write(d, Int(i32.wrap(left)).floor_div(shift))
+    :jump => @next = x
+    :call => {
+      @write(d, index + 1)
+      @next = x
+    }
+    :beq => if left == right { @next = number }
+    :bne => if left != right { @next = number }
+    :blt => if left < right { @next = number }
+    :bge => if left >= right { @next = number }
+    else => panic("the model has no {opcode}")
+  }
+
+  @now += 1
+  @software_alone += 1
+}
+
+fn Model.write(edit self, register: u8, value: Int) {
+  if register != 0 { @registers[register] = u32.wrap(value) }
 }
 
 fn Model.owners(self) -> List<Special?> { @columns.map(column => column.owner) }
@@ -72,28 +122,28 @@ fn Model.consider_load(edit self, special: Special) {
 
   // The wait for what was evicted is over by now, and isn't part of the stall.
   stall = cost * @design.stall / 100
-  @loads.push(Load {
+  @events.push(:load(Load {
     special,
     column: first,
     lost: replace(edit @lost[Int(special)], 0),
     begins_at: @now,
     resumes_at: @now + stall,
     ready_at: @now + cost,
-  })
+  }))
 
   @tallies[Int(special)].loads += 1
   @stalled += stall
   @now += stall
 }
 
-fn Model.run(edit self, use: Use) {
-  special = use.special
-  @consider_load(special)
+fn Model.run_special(edit self, special: Special, d: u8) {
   ready = @columns.count(column => column.owner == special and column.ready_at <= @now)
   if ready == special.width {
-    @value_at[use.d] = @now + special.latency
+    result_at = @now + special.latency
+    if d != 0 { @value_at[d] = result_at }
+    @last_result_at = max(@last_result_at, result_at)
     for edit column in @columns {
-      if column.owner == special { column.busy_until = @now + special.latency }
+      if column.owner == special { column.busy_until = result_at }
     }
 
     @tallies[Int(special)].hardware_runs += 1
@@ -106,6 +156,14 @@ fn Model.run(edit self, use: Use) {
     @tallies[Int(special)].software_runs += 1
     @now += special.software_cycles
   }
+
+  @software_alone += special.software_cycles
+}
+
+fn run_machine(program: List<Instruction>, design: Design, limit: Int) -> (Machine, List<Event>) {
+  var ran = Machine(program, design), events = List<Event>()
+  ran.run(limit, edit events)
+  (ran, events)
 }
 
 fn outputs(events: [Event]) -> List<u32> {
@@ -113,34 +171,18 @@ fn outputs(events: [Event]) -> List<u32> {
 }
 
 // Returns the number of loads.
-fn check(uses: [Use], design: Design) -> Int {
-  (ran, events) = finish(uses, design)
-  var model = Model {
-    design,
-    columns: List.filled(design.columns, Column {}),
-    chooser: Chooser(design.column_cycles),
-  }
+fn check(program: List<Instruction>, design: Design, limit: Int = Int.max_value()) -> Int {
+  (ran, events) = run_machine(program, design, limit)
+  model = run_model(program, design, limit)
+  expect events == model.events
+  expect (ran.state, ran.tallies) == (model.state, model.tallies)
+  expect (ran.cycles(), ran.stalled, ran.software_alone)
+    == (model.cycles(), model.stalled, model.software_alone)
 
-  var printed_at = List<Int>()
-  for use in uses {
-    model.now = max(model.now, max(model.value_at[use.d], model.value_at[use.a]))
-    model.run(use)
-    if use.is_printed {
-      model.now = max(model.now, model.value_at[use.d])
-      printed_at.push(model.now)
-      model.now += 1
-    }
-  }
-
-  expect events.filter_map(event => if event is :load(load) { load } else { none }) == model.loads
-  expect events.filter_map(event => if event is :output(at, _) { at } else { none }) == printed_at
-  expect ran.tallies == model.tallies
-  expect ran.stalled == model.stalled
-  expect model.value_at.all(at => at <= ran.cycles())
-  expect ran.cycles() == model.now + 1 or model.value_at.has(ran.cycles())
-
-  (alone, events_alone) = finish(uses, Design { ..design, columns: 0 })
-  expect outputs(events) == outputs(events_alone)
+  // A run that was cut short is compared with one that has had time for the same instructions.
+  limit_alone = if ran.state is :running { ran.software_alone } else { Int.max_value() }
+  (alone, events_alone) = run_machine(program, Design { ..design, columns: 0 }, limit_alone)
+  expect (ran.state, outputs(events)) == (alone.state, outputs(events_alone))
   expect ran.software_alone == alone.cycles()
   expect ran.cycles() <= 2 * alone.cycles()
   ran.tallies.sum(tally => tally.loads)
@@ -151,17 +193,37 @@ type Quick = Int where 1 <= it <= 60
 
 test "a run keeps every rule, and takes the model's time" (
   seed: u32,
+  ending: Ending,
   columns: Narrow,
   column_cycles: Quick,
   stall: strip.Percent,
 ) {
   set_time_limit(120s)
-  _ = check(workload(seed), Design { columns, column_cycles, stall })
+  program = draw_program(seed, ending)
+  design = Design { columns, column_cycles, stall }
+  _ = check(program, design)
+  _ = check(program, design, limit: Int(seed) % 10_000)
 }
 
 test "so do runs that are crowded with evictions" {
   design = Design { columns: each(4, 7), column_cycles: each(1, 5), stall: each(0, 25, 100) }
-  expect List.filled_by(30, seed => check(workload(u32(seed)), design)).sum() > 100
+  expect List.filled_by(30, seed => check(draw_program(u32(seed)), design)).sum() > 100
+}
+
+test "a drawn program ends as it was meant to" (seed: u32, ending: Ending) {
+  design = Design { columns: 0, column_cycles: 1, stall: 0 }
+  state = run_model(draw_program(seed, ending), design, Int.max_value()).state
+  match ending {
+    :halt => expect state is :halted
+    :past_the_end | :wild_jump => expect state is :no_instruction(_)
+    :bad_load | :bad_store => expect state is :bad_address(_, _)
+  }
+}
+
+test "the widest strip and the slowest loads agree with the model" {
+  program = draw_program(u32(each(0..5)))
+  expect check(program, Design { columns: 64, column_cycles: 1, stall: 25 }) > 0
+  expect check(program, Design { columns: 64, column_cycles: 1_000_000_000, stall: 100 }) == 0
 }
 
 // A policy could keep every rule and still spend the whole day swapping.
