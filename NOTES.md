@@ -22,6 +22,6 @@
 - A load goes where it evicts the least demand, then the fewest instructions, and then leftmost. It needs more than 1.5 times the demand that it evicts. A refusal stands for one column's load time.
 - A lone victim that would fit elsewhere counts only for what moving it would cost, if that's less: twice its load's time, and the demand that it would evict in turn. It comes back by the usual rule, after losing a load's time.
 - An instruction that's wider than the strip always runs in software.
-- The time saved is negative if loads didn't pay off. A run's time includes its last result, but not the rest of an unfinished load.
-- After a fault or at `--max-cycles`, the summary is still printed. An instruction that has started is finished, so the total can pass the limit.
+- The time saved is negative if loads didn't pay off. A run's time includes its last result, but not the rest of an unfinished load. The history shows a load as ready if it finishes within that time.
+- After a fault or at `--max-cycles`, the summary is still printed. An instruction that has started, or is waiting for a register, is finished, so the total can pass the limit.
 - A program with an unknown opcode, an unknown register or an incomplete instruction is refused before it runs. Fields that an opcode doesn't use are ignored, except that it waits for the registers in them.

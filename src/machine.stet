@@ -66,9 +66,11 @@ pub fn Machine.cycles(self) -> Int {
   max(@now, @quiet_at)
 }
 
+pub fn Machine.can_go_on(self, limit: Int) -> Bool { @state is :running and @now < limit }
+
 // Runs until the program ends or the clock reaches `limit`, and adds what happens to `events`.
 pub fn Machine.run(edit self, limit: Int, edit events: List<Event>) {
-  while @state is :running and @now < limit { @step(edit events) }
+  while @can_go_on(limit) { @step(edit events) }
 }
 
 inline fn Machine.step(edit self, edit events: List<Event>) {

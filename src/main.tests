@@ -1,5 +1,8 @@
 // These tests run the real main on a simulated machine.
 import server/scenarios { CommandResult, run_command, start_command, write_file }
+import ./model { Model, run_model }
+import ./special { Special }
+import ./workload { Ending, draw_program }
 
 // Runs a test's commands on a machine where the file "program" has these instructions.
 fn with_program(source: Str, scene: fn()) {
@@ -35,6 +38,16 @@ test "a run prints the history and the time saved" with scenarios {
   with_program("interleave r1, r0, 1\n".repeat(8) + "out r1\nhalt", () => {
     expect run_command("run program --columns 3 --column-cycles 28")
       == CommandResult { stdout: "{expected}\n" }
+  })
+}
+
+test "a load that finishes after the halt, but before the last result, is reported" with scenarios {
+  // The last crc starts at cycle 379 and gives its result at 384. The halt is over at 381.
+  source = "crc r1, r0, 1\n".repeat(7) + "interleave r2, r0, 1\n".repeat(3)
+  with_program(source + "set r3, 0\n".repeat(23) + "crc r1, r0, 1\nhalt", () => {
+    printed = run_command("run program --columns 6 --column-cycles 28 --stall 0").stdout
+    expect printed.contains("382  CCCCII  interleave is ready\n\n")
+    expect printed.contains("with the strip  384  cycles")
   })
 }
 
@@ -91,4 +104,90 @@ test "a reader that goes away ends an endless program with 141" with scenarios {
     process.close_output()
     expect process.wait_for_exit(1m) == 141
   })
+}
+
+// The history is compared to the letter. The summary is compared by its words, since other tests
+// have its layout.
+fn expect_report(printed: Str, expected: Model) {
+  (history, some(summary)) = printed.cut_text("\n\n") else panic("there's no summary")
+  width = max(expected.design.columns, 5)
+  expect history.lines()[1..].map(line => "{line}") == expected.history().map(line => {
+    "{line.at.with_commas().pad_start(13)}  {line.picture.pad_end(width)}  {line.message}"
+  })
+
+  var rows: List<Text> = ["instruction loads in hardware in software cycles lost"]
+  for special in Special.all {
+    tally = expected.tallies[Int(special)]
+    lost = tally.software_runs * (special.software_cycles - special.latency)
+    counts = [tally.loads, tally.hardware_runs, tally.software_runs, lost].map(n => n.with_commas())
+    rows.push("{Char(special.letter)} {special.name} {counts.join(" ")}")
+  }
+
+  (alone, taken, stalled) = (expected.software_alone, expected.cycles(), expected.stalled)
+  percent = 100.0 * F64(alone - taken) / F64(max(alone, 1))
+  rows.append([
+    "",
+    "software alone {alone.with_commas()} cycles",
+    "with the strip {taken.with_commas()} cycles, {stalled.with_commas()} of them stalled by loads",
+    "time saved {(alone - taken).with_commas()} cycles ({percent.to_fixed(1)}%)",
+  ])
+  expect summary.lines().map(line => line.words().list().join(" ")) == rows
+}
+
+// Runs the program's bytes through the command, and expects what the model makes of them.
+fn expect_as_modeled(program: [instruction.Instruction], design: Design, limit: Int?) {
+  write_file("program", instruction.encode(program))
+  var command = "run program --columns {design.columns} --column-cycles {design.column_cycles}"
+  command.add(" --stall {design.stall}")
+  if limit is some(cycles) { command.add(" --max-cycles {cycles}") }
+
+  ended = run_command(command)
+  expected = run_model(program, design, limit else Int.max_value())
+  expect_report(ended.stdout, expected)
+  expect ended.exit_code == match expected.state {
+    :halted => 0
+    :no_instruction(_) | :bad_address(_, _) => 1
+    :running => 4
+  }
+}
+
+type Narrow = Int where 0 <= it <= 12
+type Quick = Int where 1 <= it <= 60
+
+test "a drawn run prints the model's history and summary" (
+  seed: u32,
+  ending: Ending,
+  columns: Narrow,
+  column_cycles: Quick,
+  stall: strip.Percent,
+) with scenarios {
+  set_time_limit(120s)
+  program = draw_program(seed, ending)
+  design = Design { columns, column_cycles, stall }
+  with_program("", () => {
+    expect_as_modeled(program, design, none)
+    expect_as_modeled(program, design, Int(seed) % 10_000)
+  })
+}
+
+test "so does a run that's stopped at any cycle of a load" with scenarios {
+  // The loop keeps a crc's result on its way while interleave loads. The padding has that load
+  // finish at each cycle of the loop in turn.
+  padding = "set r3, 0\n".repeat(each(0..5))
+  source = "crc r1, r0, 1\n".repeat(7) + "interleave r2, r0, 1\n".repeat(3)
+  program = assembler.assemble(source + padding + "again: crc r1, r0, 1\njump again")
+  with_program("", () => {
+    for limit in 320..=390 {
+      expect_as_modeled(program, Design { columns: 6, column_cycles: 28, stall: 0 }, limit)
+    }
+  })
+}
+
+test "so does a run of several slices, with a load that spans two of them" with scenarios {
+  program = assembler.assemble(
+    "again: crc r1, r1, 1\nout r1\n" + "crc r2, r2, 1\n".repeat(99) + "jump again"
+  )
+  design = Design { columns: 4, column_cycles: 10_000, stall: each(0, 100) }
+  expect 4 * design.column_cycles < slice_cycles < 8 * design.column_cycles
+  with_program("", () => expect_as_modeled(program, design, 2 * slice_cycles + 100))
 }

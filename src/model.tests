@@ -10,9 +10,12 @@ import ./special { Special }
 import ./strip { Design, Load }
 import ./workload { Ending, draw_program }
 
-data Column { owner: Special? = none, ready_at: Int = 0, busy_until: Int = 0 }
+pub data Column { owner: Special? = none, ready_at: Int = 0, busy_until: Int = 0 }
 
-data Model {
+// A line of the strip's history.
+pub data Line { at: Int, picture: Text, message: Text }
+
+pub data Model {
   design: Design,
   columns: List<Column>,
   chooser: Chooser,
@@ -28,9 +31,10 @@ data Model {
   stalled: Int = 0,
   software_alone: Int = 0,
   events: List<Event> = [],
+  lines: List<Line> = [],
 }
 
-fn run_model(program: [Instruction], design: Design, limit: Int) -> Model {
+pub fn run_model(program: [Instruction], design: Design, limit: Int) -> Model {
   var model = Model {
     design,
     columns: List.filled(design.columns, Column {}),
@@ -48,7 +52,23 @@ fn run_model(program: [Instruction], design: Design, limit: Int) -> Model {
   model
 }
 
-fn Model.cycles(self) -> Int { max(@now, @last_result_at) }
+pub fn Model.cycles(self) -> Int { max(@now, @last_result_at) }
+
+// All that happened within the run's time, in order.
+pub fn Model.history(self) -> List<Line> {
+  @lines.filter(line => line.at <= @cycles()).sorted_by(line => line.at)
+}
+
+// Each picture is drawn afresh from the columns.
+fn Model.add_line(edit self, at: Int, message: Str) {
+  var picture = ""
+  for column in @columns {
+    letter = column.owner?.letter else '.'
+    picture.push_char(Char(if column.ready_at > at { letter.lower_ascii() } else { letter }))
+  }
+
+  @lines.push(Line { at, picture, message })
+}
 
 fn Model.step(edit self, current: Instruction) {
   Instruction { opcode, d, a, b, number } = current
@@ -68,7 +88,10 @@ fn Model.step(edit self, current: Instruction) {
   shift = 2.pow(Int(x) % 32)
   match opcode {
     :halt => @state = :halted
-    :out => @events.push(:output(@now, x))
+    :out => {
+      @events.push(:output(@now, x))
+      @add_line(@now, "out 0x{x.hex(8)}")
+    }
     :set => @write(d, x)
     :load | :store if left +% x > 65_535 => @state = :bad_address(index, left +% x)
     :load => @write(d, @memory.get(left +% x) else 0)
@@ -116,16 +139,21 @@ fn Model.consider_load(edit self, special: Special) {
     for edit column in @columns {
       if column.owner == victim { column = Column {} }
     }
+
+    @add_line(@now, "evict {victim.name}")
   }
 
   @columns[first..first + special.width].fill(Column { owner: special, ready_at: @now + cost })
+  lost = replace(edit @lost[Int(special)], 0)
+  @add_line(@now, "load {special.name} (lost {lost.with_commas()}, costs {cost.with_commas()})")
+  @add_line(@now + cost, "{special.name} is ready")
 
   // The wait for what was evicted is over by now, and isn't part of the stall.
   stall = cost * @design.stall / 100
   @events.push(:load(Load {
     special,
     column: first,
-    lost: replace(edit @lost[Int(special)], 0),
+    lost,
     begins_at: @now,
     resumes_at: @now + stall,
     ready_at: @now + cost,
