@@ -27,3 +27,27 @@ test "a failure says where the problem is" {
   bytes[each(9, 10, 11)] = 16
   expect decode(bytes) fails :unknown_register(8)
 }
+
+// Saved programs depend on these, and a round trip wouldn't notice if two were swapped.
+test "each opcode has the byte that README.md gives it" {
+  runs: List<(Int, Str)> = [
+    (0x01, "halt out set load store"),
+    (0x10, "add sub mul and or xor shl shr sar"),
+    (0x20, "jump call beq bne blt bge"),
+    (0x80, "interleave reverse distance saturate convolve crc"),
+  ]
+
+  var mnemonics = Map<Int, Text>()
+  for (first, names) in runs {
+    for i, name in names.words().list() { mnemonics[first + i] = name }
+  }
+
+  for byte in 0..256 {
+    bytes = concat([[u8(byte)], halt[1..]])
+    if mnemonics.get(byte) is some(mnemonic) {
+      expect decode(bytes)[0].opcode.mnemonic == mnemonic
+    } else {
+      expect decode(bytes) fails :unknown_opcode(0)
+    }
+  }
+}

@@ -12,3 +12,11 @@ diff "$demo/day.txt" with_strip
 [ "$(grep -o 'out 0x.*' with_strip)" = "$(grep -o 'out 0x.*' without)" ]
 reported=$(awk '/^software alone/ { print $3 }' with_strip)
 [ "$reported" = "$(awk '/^with the strip/ { print $4 }' without)" ]
+
+# A report that can't be written isn't taken for a success.
+if [ -c /dev/full ]; then
+  status=0
+  "$PROGRAM" run day.bin > /dev/full 2> message || status=$?
+  [ "$status" -eq 3 ]
+  grep -q 'the output is incomplete' message
+fi
