@@ -42,6 +42,10 @@ spec fn holds(units: [Unit?; special_count], special: Special, column: Int) -> B
   units[Int(special)] is some(unit) and unit.column <= column < unit.column + special.width
 }
 
+spec fn holds_any(units: [Unit?; special_count], special: Special, first: Int, count: Int) -> Bool {
+  any column in first..first + count { holds(units, special, column) }
+}
+
 pub fn Strip.new(design: Design) -> Strip {
   claim result.design == design
   claim every each: Special {
@@ -106,6 +110,11 @@ spec fn has_stayed(was: Unit?, is_now: Unit?) -> Bool {
 
 // Whether an absent instruction has lost enough time to pay for a load, and the loader is free.
 pub fn Strip.may_load(self, special: Special, now: Int) -> Bool {
+  // There's one load at a time, and an instruction that's on the strip is never loaded over itself.
+  claim every each: Special {
+    if result and @units[Int(each)] is some(unit) { each != special and unit.ready_at <= now }
+  }
+
   @units[Int(special)] is none
     and @lost[Int(special)] >= @design.load_cycles(special)
     and @loader_free_at <= now
@@ -113,6 +122,15 @@ pub fn Strip.may_load(self, special: Special, now: Int) -> Bool {
 
 // Whether loading `special` at this column would evict `other`.
 pub fn Strip.is_in_the_way(self, other: Special, special: Special, column: Columns) -> Bool {
+  claim result == holds_any(@units, other, column, special.width)
+
+  // If they share any column, they share the later of their first ones.
+  prove if @units[Int(other)] is some(unit)
+      and unit.column < column + special.width
+      and column < unit.column + other.width {
+    holds(@units, other, max(column, unit.column))
+  }
+
   @units[Int(other)] is some(unit)
     and unit.column < column + special.width
     and column < unit.column + other.width
@@ -149,13 +167,22 @@ pub fn Strip.load(edit self, special: Special, column: Columns, now: Int) -> Loa
   claim result.ready_at == result.begins_at + special.width * @design.column_cycles
   claim now <= result.begins_at <= result.resumes_at <= result.ready_at
 
-  // Any other instruction is left alone, unless it's in the way and neither loading nor busy.
+  // Any other instruction is evicted if it had one of these columns, and is otherwise left alone.
   claim every other: Special {
-    if other != special and @units[Int(other)] != old @units[Int(other)] {
-      @units[Int(other)] is none
-        and (old self).is_in_the_way(other, special, column)
-        and old @units[Int(other)] is some(evicted)
-        and max(evicted.ready_at, evicted.busy_until) <= result.begins_at
+    if other != special {
+      @units[Int(other)]
+        == if holds_any(old @units, other, column, special.width) {
+          none
+        } else {
+          old @units[Int(other)]
+        }
+    }
+  }
+
+  // What's evicted is neither loading nor busy.
+  claim every other: Special {
+    if old @units[Int(other)] is some(evicted) and @units[Int(other)] is none {
+      max(evicted.ready_at, evicted.busy_until) <= result.begins_at
     }
   }
 
