@@ -36,6 +36,8 @@ pub type Machine {
   // How long the instructions so far would have taken with no strip.
   pub readonly software_alone: Int = 0,
 } where memory.size == memory_words
+  // The processor's clock is never behind a time that the strip has acted on.
+  claim @strip.clock <= @now
   // Apart from the stalls for loads, nothing finishes later than it would in software alone.
   claim max(@now, @quiet_at) <= @software_alone + @stalled
   claim every at in @value_at { at <= @quiet_at }

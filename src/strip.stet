@@ -18,6 +18,9 @@ pub fn Design.load_cycles(self, special: Special) -> Int { special.width * @colu
 // at `busy_until`.
 pub data Unit { column: Columns, ready_at: Int, busy_until: Int }
 
+// A load, or a run on the strip, has its instruction's columns from `from` until `until`.
+spec data Job { special: Special, column: Int, is_load: Bool, from: Int, until: Int }
+
 pub type Strip {
   pub readonly design: Design,
   pub readonly units: [Unit?; special_count] = [none; special_count],
@@ -25,6 +28,9 @@ pub type Strip {
   pub readonly lost: [Int; special_count] = [0; special_count],
   // There's one loader, and this is when it finishes its latest load.
   pub readonly loader_free_at: Int = 0,
+  // When the processor was last told to go on. No caller may give an earlier time.
+  pub readonly clock: ProofOnly<Int> = proof_only(0),
+  jobs: ProofOnly<List<Job>> = proof_only([]),
 }
   // No column belongs to two instructions.
   claim every one: Special, other: Special, column: Int {
@@ -37,6 +43,25 @@ pub type Strip {
   claim every each: Special {
     if @units[Int(each)] is some(unit) { unit.ready_at <= @loader_free_at }
   }
+  // No load ever rewrites a column that's at work, and nothing starts on one that's being
+  // rewritten.
+  claim every later in 0..@jobs.size, earlier in 0..later {
+    if would_clash(@jobs[earlier], @jobs[later]) { @jobs[earlier].until <= @jobs[later].from }
+  }
+  // A job that isn't over still has its circuit.
+  claim every job in @jobs {
+    job.until <= @clock
+      or (@units[Int(job.special)] is some(unit)
+        and unit.column == job.column
+        and job.until <= if job.is_load { unit.ready_at } else { unit.busy_until })
+  }
+
+// Only runs of one circuit may have a column at the same time, since it's pipelined.
+spec fn would_clash(one: Job, other: Job) -> Bool {
+  (one.is_load or other.is_load or one.special != other.special)
+    and one.column < other.column + other.special.width
+    and other.column < one.column + one.special.width
+}
 
 spec fn holds(units: [Unit?; special_count], special: Special, column: Int) -> Bool {
   units[Int(special)] is some(unit) and unit.column <= column < unit.column + special.width
@@ -47,7 +72,7 @@ spec fn holds_any(units: [Unit?; special_count], special: Special, first: Int, c
 }
 
 pub fn Strip.new(design: Design) -> Strip {
-  claim result.design == design
+  claim result.design == design and result.clock == 0
   claim every each: Special {
     result.units[Int(each)] is none and result.lost[Int(each)] == 0
   }
@@ -60,6 +85,8 @@ pub data Run { value: u32, in_hardware: Bool, resumes_at: Int, value_at: Int }
 
 // Runs an instruction on its circuit if that's ready, and otherwise in software.
 pub fn Strip.run(edit self, special: Special, a: u32, b: u32, now: Int) -> Run {
+  proved require now >= @clock
+
   // The result is the same wherever it runs.
   claim result.value == hardware.compute(special, a, b)
 
@@ -68,6 +95,16 @@ pub fn Strip.run(edit self, special: Special, a: u32, b: u32, now: Int) -> Run {
   claim before hardware.compute(_, _, _) {
     old @units[Int(special)] is some(unit) and unit.ready_at <= now
   }
+
+  // A circuit takes its latency while the processor goes on, and a routine holds the processor up.
+  claim (result.resumes_at, result.value_at)
+    == if result.in_hardware {
+      (now + 1, now + special.latency)
+    } else {
+      (now + special.software_cycles, now + special.software_cycles)
+    }
+
+  claim @clock == result.resumes_at
 
   // The circuit is busy until this result is out, as well as those before it.
   claim if result.in_hardware {
@@ -86,16 +123,29 @@ pub fn Strip.run(edit self, special: Special, a: u32, b: u32, now: Int) -> Run {
       }
   }
 
+  // If another circuit overlapped this one, they would both hold the later of their first columns.
+  prove every other: Special {
+    if other != special and @units[Int(special)] is some(own) and @units[Int(other)] is some(unit) {
+      not (holds(@units, special, max(own.column, unit.column))
+        and holds(@units, other, max(own.column, unit.column)))
+    }
+  }
+
   if edit @units[Int(special)] is some(unit) and unit.ready_at <= now {
     value_at = now + special.latency
     unit.busy_until = max(unit.busy_until, value_at)
     value = hardware.compute(special, a, b)
+    @jobs = proof_only(
+      @jobs + [Job { special, column: unit.column, is_load: false, from: now, until: value_at }]
+    )
+    @clock = proof_only(now + 1)
     return Run { value, in_hardware: true, resumes_at: now + 1, value_at }
   }
 
   outcome = software.run(special, a, b)
   if @units[Int(special)] is none { @lost[Int(special)] += outcome.cycles - special.latency }
   done_at = now + outcome.cycles
+  @clock = proof_only(done_at)
   Run { value: outcome.value, in_hardware: false, resumes_at: done_at, value_at: done_at }
 }
 
@@ -150,6 +200,7 @@ pub data Load {
 // begins a load.
 pub fn Strip.load(edit self, special: Special, column: Columns, now: Int) -> Load {
   proved require @may_load(special, now), column + special.width <= @design.columns
+  proved require now >= @clock
 
   // The time lost has reached the time that this load takes, and can't pay for another.
   claim old @lost[Int(special)] >= result.ready_at - result.begins_at
@@ -166,6 +217,7 @@ pub fn Strip.load(edit self, special: Special, column: Columns, now: Int) -> Loa
   claim @units[Int(special)] is some(unit) and unit.ready_at == result.ready_at
   claim result.ready_at == result.begins_at + special.width * @design.column_cycles
   claim now <= result.begins_at <= result.resumes_at <= result.ready_at
+  claim @clock == result.resumes_at
 
   // Any other instruction is evicted if it had one of these columns, and is otherwise left alone.
   claim every other: Special {
@@ -200,6 +252,9 @@ pub fn Strip.load(edit self, special: Special, column: Columns, now: Int) -> Loa
   units[Int(special)] = Unit { column, ready_at, busy_until: begins_at }
   @loader_free_at = ready_at
   @units = units
+  @jobs =
+    proof_only(@jobs + [Job { special, column, is_load: true, from: begins_at, until: ready_at }])
+  @clock = proof_only(resumes_at)
   lost = replace(edit @lost[Int(special)], 0)
   Load { special, column, lost, begins_at, resumes_at, ready_at }
 }
