@@ -2,6 +2,7 @@
 // its result comes later, and any instruction that names that register waits for it.
 import ./alu
 import ./instruction { Instruction, register_count }
+import ./plain { Plain }
 import ./policy { Policy }
 import ./special { Special, special_count }
 import ./strip { Design, Load, Strip }
@@ -10,6 +11,10 @@ pub const memory_words = 1 << 16
 
 pub type Event = output(at: Int, value: u32) | load(Load)
 
+spec fn values_in(events: [Event]) -> [u32] {
+  events.flat_map(event => if event is :output(_, value) { [value] } else { [] })
+}
+
 pub type State =
   | running
   | halted
@@ -17,6 +22,8 @@ pub type State =
   | bad_address(index: Int, address: u32)
 
 pub data Tally { hardware_runs: Int = 0, software_runs: Int = 0, loads: Int = 0 }
+
+spec data Progress { steps: Int, printed: List<u32> }
 
 pub type Machine {
   program: List<Instruction>,
@@ -35,7 +42,12 @@ pub type Machine {
   pub readonly stalled: Int = 0,
   // How long the instructions so far would have taken with no strip.
   pub readonly software_alone: Int = 0,
+  progress: ProofOnly<Progress> = proof_only(Progress { steps: 0, printed: [] }),
 } where memory.size == memory_words
+  // Whatever the strip does, the program does just what it would on a plain processor, and the
+  // count for software alone is that processor's time.
+  claim @progress.steps >= 0 and @registers[0] == 0
+  claim @as_plain() == plain.after(@program, @progress.steps)
   // The processor's clock is never behind a time that the strip has acted on.
   claim @strip.clock <= @now
   // Apart from the stalls for loads, nothing finishes later than it would in software alone.
@@ -48,7 +60,21 @@ pub type Machine {
   claim every lost in @strip.lost { lost >= 0 }
   claim @stalled + @strip.lost.sum() <= @software_alone
 
+spec fn Machine.as_plain(self) -> Plain {
+  Plain {
+    registers: @registers,
+    memory: @memory,
+    next: @next,
+    state: @state,
+    cycles: @software_alone,
+    printed: @progress.printed,
+  }
+}
+
 pub fn Machine.new(take program: List<Instruction>, design: Design) -> Machine {
+  claim result.program == program and result.strip.design == design
+  claim result.progress.steps == 0 and result.now == 0
+
   Machine {
     program,
     memory: List.filled(memory_words, u32(0)),
@@ -72,13 +98,32 @@ pub fn Machine.can_go_on(self, limit: Int) -> Bool { @state is :running and @now
 
 // Runs until the program ends or the clock reaches `limit`, and adds what happens to `events`.
 pub fn Machine.run(edit self, limit: Int, edit events: List<Event>) {
-  while @can_go_on(limit) { @step(edit events) }
+  claim @state is not :running or @now >= limit
+  claim @program == old @program and @strip.design == old @strip.design
+
+  // The values in the events that it adds are the ones that the program printed, in order.
+  claim (old events).is_prefix_of(events)
+  claim @progress.printed == old @progress.printed + values_in(events[(old events).size..])
+
+  while @can_go_on(limit) {
+    invariant (old events).is_prefix_of(events)
+    invariant @progress.printed == old @progress.printed + values_in(events[(old events).size..])
+
+    @step(edit events)
+  }
 }
 
 inline fn Machine.step(edit self, edit events: List<Event>) {
+  proved require @state is :running
+
+  claim (old events).is_prefix_of(events)
+  claim @progress.printed == old @progress.printed + values_in(events[(old events).size..])
+
+  spec was = @as_plain()
   index = @next
   some(current) = @program.get(index) else {
     @state = :no_instruction(index)
+    @progress = proof_only(Progress { ..@progress, steps: @progress.steps + 1 })
     return
   }
 
@@ -89,11 +134,14 @@ inline fn Machine.step(edit self, edit events: List<Event>) {
 
   left = @registers[a]
   operand = @registers[b] +% number
-  @next = index + 1
+  var next: Size = index + 1
 
   match opcode {
     :halt => @state = :halted
-    :out => events.push(:output(@now, operand))
+    :out => {
+      events.push(:output(@now, operand))
+      @progress = proof_only(Progress { ..@progress, printed: @progress.printed + [operand] })
+    }
     :set => @registers[d] = operand
     :load | :store => {
       address = left +% operand
@@ -114,12 +162,12 @@ inline fn Machine.step(edit self, edit events: List<Event>) {
     :shl => @registers[d] = alu.apply(:shl, left, operand)
     :shr => @registers[d] = alu.apply(:shr, left, operand)
     :sar => @registers[d] = alu.apply(:sar, left, operand)
-    :jump => @next = operand
-    :call => (@registers[d], @next) = (u32.wrap(index + 1), operand)
-    :beq => if left == @registers[b] { @next = number }
-    :bne => if left != @registers[b] { @next = number }
-    :blt => if left < @registers[b] { @next = number }
-    :bge => if left >= @registers[b] { @next = number }
+    :jump => next = operand
+    :call => (@registers[d], next) = (u32.wrap(index + 1), operand)
+    :beq => if left == @registers[b] { next = number }
+    :bne => if left != @registers[b] { next = number }
+    :blt => if left < @registers[b] { next = number }
+    :bge => if left >= @registers[b] { next = number }
     :interleave => return @run_special(:interleave, d, left, operand, edit events)
     :reverse => return @run_special(:reverse, d, left, operand, edit events)
     :distance => return @run_special(:distance, d, left, operand, edit events)
@@ -129,8 +177,11 @@ inline fn Machine.step(edit self, edit events: List<Event>) {
   }
 
   @registers[0] = 0
+  @next = next
   @now += 1
   @software_alone += 1
+  prove @as_plain() == plain.step(@program, was) by { cases opcode }
+  @progress = proof_only(Progress { ..@progress, steps: @progress.steps + 1 })
 }
 
 fn Machine.run_special(
@@ -141,6 +192,12 @@ fn Machine.run_special(
   b: u32,
   edit events: List<Event>,
 ) {
+  // These are the next instruction's own register and operands.
+  proved require @state is :running
+    and @program.get(@next) is some(current)
+    and plain.special_of(current.opcode) == special
+    and (d, a, b) == (current.d, @registers[current.a], @registers[current.b] +% current.number)
+
   // A load is only considered when its instruction is wanted again, so a last use never causes one.
   @policy.note_use(special, @now)
   edit tally = @tallies[Int(special)]
@@ -157,5 +214,7 @@ fn Machine.run_special(
   if d != 0 { (@registers[d], @value_at[d]) = (run.value, run.value_at) }
   @quiet_at = max(@quiet_at, run.value_at)
   @now = run.resumes_at
+  @next += 1
   @software_alone += special.software_cycles
+  @progress = proof_only(Progress { ..@progress, steps: @progress.steps + 1 })
 }

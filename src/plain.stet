@@ -1,0 +1,90 @@
+// What a program means: a processor with no strip, on which each instruction finishes before the
+// next one starts. It's only for claims, and mustn't share code with the machine's own step.
+import ./hardware
+import ./instruction { Instruction, Opcode, Register }
+import ./machine { State }
+import ./special { Special }
+
+pub spec data Plain {
+  registers: [u32; 16],
+  memory: List<u32>,
+  next: Size,
+  state: State,
+  cycles: Int,
+  printed: List<u32>,
+}
+
+// The processor after this many steps from the start. Once it has ended, a step changes nothing.
+pub spec fn after(program: [Instruction], steps: Int) -> Plain {
+  if steps > 0 { return step(program, after(program, steps - 1)) }
+  Plain {
+    registers: [0; 16],
+    memory: List.filled(65_536, u32(0)),
+    next: 0,
+    state: :running,
+    cycles: 0,
+    printed: [],
+  }
+}
+
+pub spec fn step(program: [Instruction], was: Plain) -> Plain {
+  if was.state is not :running { return was }
+  if was.next >= program.size { return Plain { ..was, state: :no_instruction(was.next) } }
+
+  Instruction { opcode, d, a, b, number } = program[was.next]
+  (left, right) = (was.registers[a], was.registers[b])
+  x = right +% number
+  if special_of(opcode) is some(special) {
+    done = Plain { ..was, next: was.next + 1, cycles: was.cycles + special.software_cycles }
+    return written(done, d, hardware.compute(special, left, x))
+  }
+
+  done = Plain { ..was, next: was.next + 1, cycles: was.cycles + 1 }
+  address = left +% x
+  match opcode {
+    :halt => Plain { ..done, state: :halted }
+    :out => Plain { ..done, printed: was.printed + [x] }
+    :set => written(done, d, x)
+    :load | :store if address >= was.memory.size => Plain {
+      ..done,
+      state: :bad_address(was.next, address),
+    }
+    :load => written(done, d, was.memory[address])
+    :store => Plain { ..done, memory: was.memory.with_item_at(address, was.registers[d]) }
+    :add => written(done, d, left +% x)
+    :sub => written(done, d, left -% x)
+    :mul => written(done, d, left *% x)
+    :bit_and => written(done, d, left & x)
+    :bit_or => written(done, d, left | x)
+    :xor => written(done, d, left ^ x)
+    :shl => written(done, d, left <<% (x & 31))
+    :shr => written(done, d, left >> (x & 31))
+    :sar => written(done, d, u32.wrap(i32.wrap(left) >> (x & 31)))
+    :jump => Plain { ..done, next: x }
+    :call => written(Plain { ..done, next: x }, d, u32.wrap(done.next))
+    :beq => if left == right { Plain { ..done, next: number } } else { done }
+    :bne => if left != right { Plain { ..done, next: number } } else { done }
+    :blt => if left < right { Plain { ..done, next: number } } else { done }
+    :bge => if left >= right { Plain { ..done, next: number } } else { done }
+    :interleave | :reverse | :distance | :saturate | :convolve | :crc => done
+  }
+}
+
+// Register 0 can't be written.
+spec fn written(was: Plain, d: Register, value: u32) -> Plain {
+  var registers = was.registers
+  if d != 0 { registers[d] = value }
+  Plain { ..was, registers }
+}
+
+pub spec fn special_of(opcode: Opcode) -> Special? {
+  match opcode {
+    :interleave => Special.interleave
+    :reverse => Special.reverse
+    :distance => Special.distance
+    :saturate => Special.saturate
+    :convolve => Special.convolve
+    :crc => Special.crc
+    else => none
+  }
+}
