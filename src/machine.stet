@@ -48,6 +48,8 @@ pub type Machine {
   // count for software alone is that processor's time.
   claim @progress.steps >= 0 and @registers[0] == 0
   claim @as_plain() == plain.after(@program, @progress.steps)
+  // With no strip, that count is the clock itself.
+  claim if @strip.design.columns == 0 { @now == @software_alone and @quiet_at <= @now }
   // The processor's clock is never behind a time that the strip has acted on.
   claim @strip.clock <= @now
   // Apart from the stalls for loads, nothing finishes later than it would in software alone.
@@ -92,6 +94,22 @@ pub fn Machine.cycles(self) -> Int {
   claim result <= @software_alone + @stalled
 
   max(@now, @quiet_at)
+}
+
+// Compares two runs of one program to its end, the second of them with no strip.
+pub proof fn strip_changes_only_the_time(ran: Machine, alone: Machine) {
+  require ran.program == alone.program and alone.strip.design.columns == 0
+  require ran.state is not :running and alone.state is not :running
+
+  // They print the same values, and end in the same way with the same registers and memory.
+  claim ran.as_plain() == alone.as_plain()
+
+  // The time that's reported for software alone is what the program really takes with no strip.
+  claim ran.software_alone == alone.cycles()
+  claim ran.cycles() <= 2 * alone.cycles()
+
+  plain.stays_ended(ran.program, ran.progress.steps, alone.progress.steps)
+  plain.stays_ended(ran.program, alone.progress.steps, ran.progress.steps)
 }
 
 pub fn Machine.can_go_on(self, limit: Int) -> Bool { @state is :running and @now < limit }

@@ -27,6 +27,16 @@ pub spec fn after(program: [Instruction], steps: Int) -> Plain {
   }
 }
 
+pub proof fn stays_ended(program: [Instruction], steps: Int, later: Int) {
+  require steps >= 0
+
+  claim if steps <= later and after(program, steps).state is not :running {
+    after(program, later) == after(program, steps)
+  }
+
+  if steps < later { stays_ended(program, steps, later - 1) }
+}
+
 pub spec fn step(program: [Instruction], was: Plain) -> Plain {
   if was.state is not :running { return was }
   if was.next >= program.size { return Plain { ..was, state: :no_instruction(was.next) } }
