@@ -93,6 +93,9 @@ pub fn Machine.cycles(self) -> Int {
   // The stalls for loads are all that it can cost.
   claim result <= @software_alone + @stalled
 
+  // It leaves out no instruction, and no result.
+  claim result >= @now and result >= @quiet_at
+
   max(@now, @quiet_at)
 }
 
@@ -117,6 +120,7 @@ pub fn Machine.can_go_on(self, limit: Int) -> Bool { @state is :running and @now
 // Runs until the program ends or the clock reaches `limit`, and adds what happens to `events`.
 pub fn Machine.run(edit self, limit: Int, edit events: List<Event>) {
   claim @state is not :running or @now >= limit
+  claim @now >= old @now
   claim @program == old @program and @strip.design == old @strip.design
 
   // The values in the events that it adds are the ones that the program printed, in order.
@@ -133,6 +137,20 @@ pub fn Machine.run(edit self, limit: Int, edit events: List<Event>) {
 
 inline fn Machine.step(edit self, edit events: List<Event>) {
   proved require @state is :running
+
+  // The clock never goes back, and no result that's on its way drops out of the run's time.
+  claim @now >= old @now and @quiet_at >= old @quiet_at
+
+  // An instruction waits for the registers that it names, and no longer. Then it takes its time.
+  claim if @program.get(old @next) is some(current) {
+    Instruction { opcode, d, a, b, .. } = current
+    starts_at = max(max(old @now, old @value_at[d]), max(old @value_at[a], old @value_at[b]))
+    if plain.special_of(opcode) is some(special) {
+      took_its_time(old self, self, special, d, starts_at)
+    } else {
+      @now == starts_at + 1 and @value_at == old @value_at
+    }
+  }
 
   claim (old events).is_prefix_of(events)
   claim @progress.printed == old @progress.printed + values_in(events[(old events).size..])
@@ -216,6 +234,8 @@ fn Machine.run_special(
     and plain.special_of(current.opcode) == special
     and (d, a, b) == (current.d, @registers[current.a], @registers[current.b] +% current.number)
 
+  claim took_its_time(old self, self, special, d, old @now)
+
   // A load is only considered when its instruction is wanted again, so a last use never causes one.
   @policy.note_use(special, @now)
   edit tally = @tallies[Int(special)]
@@ -235,4 +255,37 @@ fn Machine.run_special(
   @next += 1
   @software_alone += special.software_cycles
   @progress = proof_only(Progress { ..@progress, steps: @progress.steps + 1 })
+}
+
+// Whether a special instruction that could start at `starts_at` was timed by the rules.
+spec fn took_its_time(
+  was: Machine,
+  is_now: Machine,
+  special: Special,
+  d: Int,
+  starts_at: Int,
+) -> Bool {
+  (before, after) = (was.tallies[Int(special)], is_now.tallies[Int(special)])
+  in_hardware = after.hardware_runs > before.hardware_runs
+  ran_at = is_now.now - if in_hardware { 1 } else { special.software_cycles }
+  result_at = ran_at + if in_hardware { special.latency } else { special.software_cycles }
+  unit = is_now.strip.units[Int(special)]
+
+  // Only a load of its own can put it off.
+  is_on_time = if after.loads > before.loads { ran_at >= starts_at } else { ran_at == starts_at }
+
+  // It's on the strip exactly when its load has finished, and then keeps its circuit busy.
+  is_in_place = if unit is some(circuit) and circuit.ready_at <= ran_at {
+    in_hardware and circuit.busy_until >= result_at
+  } else {
+    not in_hardware
+  }
+
+  // Register d waits for the result, and so does the end of the run.
+  is_awaited = is_now.quiet_at >= result_at and every register in 0..register_count {
+    is_now.value_at[register]
+      == if register == d and d != 0 { result_at } else { was.value_at[register] }
+  }
+
+  is_on_time and is_in_place and is_awaited
 }
