@@ -191,3 +191,14 @@ test "so does a run of several slices, with a load that spans two of them" with 
   expect 4 * design.column_cycles < slice_cycles < 8 * design.column_cycles
   with_program("", () => expect_as_modeled(program, design, 2 * slice_cycles + 100))
 }
+
+test "so does a run whose load finishes just after a slice, with a result on its way"
+    with scenarios {
+  // The load of interleave finishes 382 cycles after the delay.
+  delay = "set r3, {(slice_cycles - 382) / 2}\nwait: sub r3, r3, 1\nbne r3, r0, wait\n"
+  padding = "set r3, 0\n".repeat(each(0..3))
+  source = "crc r1, r0, 1\n".repeat(7) + "interleave r2, r0, 1\n".repeat(3)
+  program = assembler.assemble(delay + padding + source + "again: crc r0, r0, 1\nout 1\njump again")
+  design = Design { columns: 6, column_cycles: 28, stall: 0 }
+  with_program("", () => expect_as_modeled(program, design, slice_cycles + 10))
+}
