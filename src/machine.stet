@@ -23,6 +23,7 @@ pub type State =
 
 pub data Tally { hardware_runs: Int = 0, software_runs: Int = 0, loads: Int = 0 }
 
+// How many steps a run has taken and what it has printed, which only the claims need.
 spec data Progress { steps: Int, printed: List<u32> }
 
 pub type Machine {
@@ -128,7 +129,6 @@ pub fn Machine.run(edit self, limit: Int, edit events: List<Event>) {
   claim @progress.printed == old @progress.printed + values_in(events[(old events).size..])
 
   while @can_go_on(limit) {
-    invariant (old events).is_prefix_of(events)
     invariant @progress.printed == old @progress.printed + values_in(events[(old events).size..])
 
     @step(edit events)
@@ -216,7 +216,9 @@ inline fn Machine.step(edit self, edit events: List<Event>) {
   @next = next
   @now += 1
   @software_alone += 1
-  prove @as_plain() == plain.step(@program, was) by { cases opcode }
+
+  // This was one step of the plain processor.
+  prove @as_plain() == plain.step(@program, was)
   @progress = proof_only(Progress { ..@progress, steps: @progress.steps + 1 })
 }
 
