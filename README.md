@@ -57,18 +57,36 @@ A special instruction is written `crc d, a, x`. On the strip it starts in one cy
 | 85 | `crc` | 4 | 5 | 38 | the CRC-24A in a, with x's low byte added |
 
 ## What's proved
+These hold for every program and every setting of the options.
+
+**Results**
 - Each special instruction gives identical results in hardware and software, for all operands, and its routine takes the cycles in the table.
+- A whole run does just what a plain processor with no strip would, which src/plain.stet describes. It has the same registers and memory after each instruction, gives the same values to print, and halts or faults in the same way.
+
+**The strip**
 - Loaded instructions never overlap, or hang over the strip's edge.
-- The strip runs an instruction in hardware exactly when its whole load has finished, and evicts one only when it's neither loading nor busy.
-- A load begins only once the time lost since the instruction was last on the strip has reached the time that the load takes.
-- The time with the strip is never more than twice the time counted for software alone.
+- An instruction runs in hardware exactly when its whole load has finished.
+- A load evicts just the instructions that have one of its columns, and only when they're neither loading nor busy. Over a whole run, no column is rewritten while a result is on its way through it, and nothing starts on a column that's being rewritten.
+- There's one load at a time. It begins only once the time lost since the instruction was last on the strip has reached the time that the load takes.
+
+**Time**
+- The clock never goes back, for the processor or for the strip.
+- An instruction waits for the registers that it names, and is put off further only by its own load. An ordinary one then takes a cycle, and a special one's result comes after its latency, or after its routine. The run's time includes every result.
+- For a program that ends, the time counted for software alone is exactly what it takes with `--columns 0`, and with the strip it takes at most twice that. At `--max-cycles`, the count and that bound are for the instructions that have run.
+
+**Input**
 - No bytes can make the decoder panic.
 
-The strip's rules are proved for the times that the processor gives it. That the processor keeps time correctly is only tested.
+The proofs start from decoded instructions, and stop at the values and counts that the processor hands to the report. They take the table of special instructions, and what each circuit computes, as given. They don't say that anything is ever loaded. Outside the decoder they don't rule out a panic: indexes, and overflow of the counts, are checked at run time.
 
 ## What's only tested
-- The processor's timing, and the report's counts, against a model that keeps the strip a column at a time.
-- That the time counted for software alone is what the program takes with `--columns 0`, and that it prints the same values there.
+A model works out whole runs for itself, keeping the strip a column at a time. It's compared with the machine, and with what the command prints, on drawn programs that have every kind of instruction and each way to end or be cut short. That covers:
+- The history's pictures, evictions, times and order, the summary, and the exit code.
+- How long a load waits and stalls, and the counts of stalled cycles, loads and runs.
+- When a load is chosen, where it goes and what it evicts. That's a heuristic, and needn't find the best choice.
+
+Other tests cover:
 - That the special instructions compute what the table says, against versions that go a bit at a time.
-- The choice of what to evict, and that a short steady loop stops causing loads. It's a heuristic, and needn't find the best choice.
-- The ordinary instructions, the format, the assembler and the report's text.
+- That the opcodes, widths and times are the ones on this page, and that the ordinary instructions do what it says.
+- That a short steady loop stops causing loads.
+- The format, the assembler, the options and the messages.
