@@ -45,11 +45,8 @@ pub type Machine {
   pub readonly software_alone: Int = 0,
   progress: ProofOnly<Progress> = proof_only(Progress { steps: 0, printed: [] }),
 } where memory.size == memory_words
-  // Whatever the strip does, the program does just what it would on a plain processor, and the
-  // count for software alone is that processor's time.
-  claim @progress.steps >= 0 and @registers[0] == 0
-  claim @as_plain() == plain.after(@program, @progress.steps)
-  // With no strip, that count is the clock itself.
+  claim @registers[0] == 0
+  // With no strip, the count for software alone is the clock itself.
   claim if @strip.design.columns == 0 { @now == @software_alone and @quiet_at <= @now }
   // The processor's clock is never behind a time that the strip has acted on.
   claim @strip.clock <= @now
@@ -62,6 +59,13 @@ pub type Machine {
   // Each stall was paid for by time that software would have taken anyway.
   claim every lost in @strip.lost { lost >= 0 }
   claim @stalled + @strip.lost.sum() <= @software_alone
+
+// Whatever the strip has done, the program has done just what it would on a plain processor, and
+// the count for software alone is that processor's time. This isn't one of the type's claims, since
+// it doesn't hold partway through a step, where `run_special` is called.
+pub spec fn Machine.is_faithful(self) -> Bool {
+  @progress.steps >= 0 and @as_plain() == plain.after(@program, @progress.steps)
+}
 
 spec fn Machine.as_plain(self) -> Plain {
   Plain {
@@ -76,7 +80,7 @@ spec fn Machine.as_plain(self) -> Plain {
 
 pub fn Machine.new(take program: List<Instruction>, design: Design) -> Machine {
   claim result.program == program and result.strip.design == design
-  claim result.progress.steps == 0 and result.now == 0
+  claim result.is_faithful() and result.progress.steps == 0 and result.now == 0
 
   Machine {
     program,
@@ -102,6 +106,7 @@ pub fn Machine.cycles(self) -> Int {
 
 // Compares two runs of one program to its end, the second of them with no strip.
 pub proof fn strip_changes_only_the_time(ran: Machine, alone: Machine) {
+  require ran.is_faithful() and alone.is_faithful()
   require ran.program == alone.program and alone.strip.design.columns == 0
   require ran.state is not :running and alone.state is not :running
 
@@ -116,10 +121,11 @@ pub proof fn strip_changes_only_the_time(ran: Machine, alone: Machine) {
   plain.stays_ended(ran.program, alone.progress.steps, ran.progress.steps)
 }
 
-pub fn Machine.can_go_on(self, limit: Int) -> Bool { @state is :running and @now < limit }
-
 // Runs until the program ends or the clock reaches `limit`, and adds what happens to `events`.
 pub fn Machine.run(edit self, limit: Int, edit events: List<Event>) {
+  proved require @is_faithful()
+
+  claim @is_faithful()
   claim @state is not :running or @now >= limit
   claim @now >= old @now
   claim @program == old @program and @strip.design == old @strip.design
@@ -128,15 +134,20 @@ pub fn Machine.run(edit self, limit: Int, edit events: List<Event>) {
   claim (old events).is_prefix_of(events)
   claim @progress.printed == old @progress.printed + values_in(events[(old events).size..])
 
-  while @can_go_on(limit) {
+  while @state is :running and @now < limit {
+    invariant @is_faithful()
     invariant @progress.printed == old @progress.printed + values_in(events[(old events).size..])
 
     @step(edit events)
+    @progress = proof_only(Progress { ..@progress, steps: @progress.steps + 1 })
   }
 }
 
 inline fn Machine.step(edit self, edit events: List<Event>) {
   proved require @state is :running
+
+  claim @as_plain() == plain.step(@program, (old self).as_plain())
+  claim @progress.steps == old @progress.steps
 
   // The clock never goes back, and no result that's on its way drops out of the run's time.
   claim @now >= old @now and @quiet_at >= old @quiet_at
@@ -155,11 +166,9 @@ inline fn Machine.step(edit self, edit events: List<Event>) {
   claim (old events).is_prefix_of(events)
   claim @progress.printed == old @progress.printed + values_in(events[(old events).size..])
 
-  spec was = @as_plain()
   index = @next
   some(current) = @program.get(index) else {
     @state = :no_instruction(index)
-    @progress = proof_only(Progress { ..@progress, steps: @progress.steps + 1 })
     return
   }
 
@@ -170,7 +179,7 @@ inline fn Machine.step(edit self, edit events: List<Event>) {
 
   left = @registers[a]
   operand = @registers[b] +% number
-  var next: Size = index + 1
+  @next = index + 1
 
   match opcode {
     :halt => @state = :halted
@@ -198,12 +207,12 @@ inline fn Machine.step(edit self, edit events: List<Event>) {
     :shl => @registers[d] = alu.apply(:shl, left, operand)
     :shr => @registers[d] = alu.apply(:shr, left, operand)
     :sar => @registers[d] = alu.apply(:sar, left, operand)
-    :jump => next = operand
-    :call => (@registers[d], next) = (u32.wrap(index + 1), operand)
-    :beq => if left == @registers[b] { next = number }
-    :bne => if left != @registers[b] { next = number }
-    :blt => if left < @registers[b] { next = number }
-    :bge => if left >= @registers[b] { next = number }
+    :jump => @next = operand
+    :call => (@registers[d], @next) = (u32.wrap(index + 1), operand)
+    :beq => if left == @registers[b] { @next = number }
+    :bne => if left != @registers[b] { @next = number }
+    :blt => if left < @registers[b] { @next = number }
+    :bge => if left >= @registers[b] { @next = number }
     :interleave => return @run_special(:interleave, d, left, operand, edit events)
     :reverse => return @run_special(:reverse, d, left, operand, edit events)
     :distance => return @run_special(:distance, d, left, operand, edit events)
@@ -213,13 +222,8 @@ inline fn Machine.step(edit self, edit events: List<Event>) {
   }
 
   @registers[0] = 0
-  @next = next
   @now += 1
   @software_alone += 1
-
-  // This was one step of the plain processor.
-  prove @as_plain() == plain.step(@program, was)
-  @progress = proof_only(Progress { ..@progress, steps: @progress.steps + 1 })
 }
 
 fn Machine.run_special(
@@ -230,12 +234,6 @@ fn Machine.run_special(
   b: u32,
   edit events: List<Event>,
 ) {
-  // These are the next instruction's own register and operands.
-  proved require @state is :running
-    and @program.get(@next) is some(current)
-    and plain.special_of(current.opcode) == special
-    and (d, a, b) == (current.d, @registers[current.a], @registers[current.b] +% current.number)
-
   claim took_its_time(old self, self, special, d, old @now)
 
   // A load is only considered when its instruction is wanted again, so a last use never causes one.
@@ -254,9 +252,7 @@ fn Machine.run_special(
   if d != 0 { (@registers[d], @value_at[d]) = (run.value, run.value_at) }
   @quiet_at = max(@quiet_at, run.value_at)
   @now = run.resumes_at
-  @next += 1
   @software_alone += special.software_cycles
-  @progress = proof_only(Progress { ..@progress, steps: @progress.steps + 1 })
 }
 
 // Whether a special instruction that could start at `starts_at` was timed by the rules.

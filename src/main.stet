@@ -59,19 +59,19 @@ fn run(file: Path?, options: RunOptions) {
   var emulated = Machine(program, Design { columns, column_cycles, stall })
   var history = History(columns), events = List<Event>()
   write(history.heading())
-  while emulated.can_go_on(limit) {
+  while emulated.state is :running and emulated.now < limit {
     emulated.run(min(emulated.now + slice_cycles, limit), edit events)
     var text = ""
     for event in events { history.add(event, edit text) }
-
-    // A run lasts until its last result is out, and a load may finish in that time.
-    reached = if emulated.can_go_on(limit) { emulated.now } else { emulated.cycles() }
-    history.advance(reached, edit text)
+    history.advance(emulated.now, edit text)
     events.clear()
     if not text.is_empty() { write(text) }
   }
 
-  write("\n{report.summary(emulated)}")
+  // A run lasts until its last result is out, and a load may finish in that time.
+  var last_line = ""
+  history.advance(emulated.cycles(), edit last_line)
+  write("{last_line}\n{report.summary(emulated)}")
   check_halted(emulated.state)
 }
 

@@ -61,7 +61,11 @@ fn History.add_line(self, at: Int, message: Str, edit text: Text) {
   text.add("{at.with_commas().pad_start(cycle_width)}  {picture}  {message}\n")
 }
 
-pub fn summary(ran: Machine) -> Text { "{instruction_table(ran)}\n{time_table(ran)}" }
+pub fn summary(ran: Machine) -> Text {
+  proved require ran.is_faithful()
+
+  "{instruction_table(ran)}\n{time_table(ran)}"
+}
 
 fn instruction_table(ran: Machine) -> Text {
   var rows: List<List<Text>> = [

@@ -20,3 +20,15 @@ if [ -c /dev/full ]; then
   [ "$status" -eq 3 ]
   grep -q 'the output is incomplete' message
 fi
+
+# A load is shown as ready while the program is still running, even if nothing else is printed.
+printf 'again: crc r1, r1, 1\njump again\n' | "$PROGRAM" assemble - > endless.bin
+: > so_far
+timeout 60 "$PROGRAM" run endless.bin > so_far &
+running=$!
+until grep -q 'crc is ready' so_far; do
+  kill -0 "$running"
+  sleep 0.1
+done
+kill "$running"
+wait "$running" 2> /dev/null || true
