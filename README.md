@@ -66,7 +66,7 @@ These hold for every program and every setting of the options.
 **The strip**
 - Loaded instructions never overlap, or hang over the strip's edge.
 - An instruction runs in hardware exactly when its whole load has finished.
-- A load evicts just the instructions that have one of its columns, and only when they're neither loading nor busy. Over a whole run, no column is rewritten while a result is on its way through it, and nothing starts on a column that's being rewritten.
+- A load evicts just the instructions that have one of its columns, and only when they're neither loading nor busy. It waits no longer than that. Over a whole run, no column is rewritten while a result is on its way through it, and nothing starts on a column that's being rewritten.
 - There's one load at a time. It begins only once the time lost since the instruction was last on the strip has reached the time that the load takes.
 
 **Time**
@@ -82,7 +82,7 @@ The proofs start from decoded instructions, and stop at the values and counts th
 ## What's only tested
 A model works out whole runs for itself, keeping the strip a column at a time. It's compared with the machine, and with what the command prints, on drawn programs that have every kind of instruction and each way to end or be cut short. That covers:
 - The history's pictures, evictions, times and order, the summary, and the exit code.
-- How long a load waits and stalls, and the counts of stalled cycles, loads and runs.
+- How long a load stalls the processor, and the counts of stalled cycles, loads and runs.
 - When a load is chosen, where it goes and what it evicts. That's a heuristic, and needn't find the best choice.
 
 Other tests cover:

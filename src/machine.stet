@@ -135,7 +135,6 @@ pub fn Machine.run(edit self, limit: Int, edit events: List<Event>) {
   claim @progress.printed == old @progress.printed + values_in(events[(old events).size..])
 
   while @state is :running and @now < limit {
-    invariant @is_faithful()
     invariant @progress.printed == old @progress.printed + values_in(events[(old events).size..])
 
     @step(edit events)
@@ -241,6 +240,10 @@ fn Machine.run_special(
   edit tally = @tallies[Int(special)]
   if @strip.may_load(special, @now) and @policy.decide(@strip, special, @now) is some(column) {
     load = @strip.load(special, column, @now)
+
+    // It only waited for a result that software would have had by now.
+    prove load.begins_at <= @software_alone + @stalled
+
     events.push(:load(load))
     tally.loads += 1
     @stalled += load.resumes_at - load.begins_at

@@ -219,6 +219,13 @@ pub fn Strip.load(edit self, special: Special, column: Columns, now: Int) -> Loa
   claim now <= result.begins_at <= result.resumes_at <= result.ready_at
   claim @clock == result.resumes_at
 
+  // It's put off only until something that it evicts has finished.
+  claim result.begins_at == now or any other in Special.all {
+    old @units[Int(other)] is some(evicted)
+      and @units[Int(other)] is none
+      and evicted.busy_until == result.begins_at
+  }
+
   // Any other instruction is evicted if it had one of these columns, and is otherwise left alone.
   claim every other: Special {
     if other != special {
