@@ -93,3 +93,42 @@ test "a result is waited for only by an instruction that names its register" {
     expect machine.cycles() == max(at + 2, 47)
   }
 }
+
+// A shift of the day, which runs these lines this many times.
+fn shift(label: Str, passes: Int, lines: Str) -> Text {
+  "set r3, {passes}\n{label}: {lines}\nsub r3, r3, 1\nbne r3, r0, {label}\n"
+}
+
+fn uses_of(specials: [Special]) -> Text {
+  specials.map(special => "{special.name} r0, r2, 0").join("\n")
+}
+
+// Runs an endless program until it has had time to settle, and returns the instructions that still
+// fall back to software after that.
+fn left_in_software(source: Str, design: Design, settled_at: Int) -> List<Special> {
+  var machine = Machine(assembler.assemble(source), design), events = List<Event>()
+  machine.run(settled_at, edit events)
+  before = machine.tallies
+  machine.run(settled_at + 50_000, edit events)
+  Special.all.filter(special => {
+    machine.tallies[Int(special)].software_runs > before[Int(special)].software_runs
+  })
+}
+
+const default_design = Design { columns: 8, column_cycles: 500, stall: 25 }
+
+test "a favorite between two idle neighbors makes way for one that fits beside it" {
+  // These shifts leave RRVVVVII.
+  earlier = shift("a", 200, uses_of([:reverse]))
+    + shift("b", 200, uses_of([:convolve]))
+    + shift("c", 200, uses_of([:interleave]))
+  last = "again: {uses_of([:convolve, :crc])}\njump again"
+  expect left_in_software(earlier + last, default_design, 200_000) == []
+}
+
+test "a favorite makes way for one in modest use, once that has lost enough" {
+  // These shifts leave RRVVVV.., and then crc loses about a seventh of the time.
+  earlier = shift("a", 200, uses_of([:reverse])) + shift("b", 200, uses_of([:convolve]))
+  last = "again: {uses_of([:crc])}\n{shift("c", 60, uses_of([:convolve]))}jump again"
+  expect left_in_software(earlier + last, default_design, 200_000) == []
+}
