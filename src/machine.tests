@@ -1,3 +1,4 @@
+import random
 import ./assembler
 
 const no_strip = Design { columns: 0, column_cycles: 1, stall: 0 }
@@ -131,4 +132,39 @@ test "a favorite makes way for one in modest use, once that has lost enough" {
   earlier = shift("a", 200, uses_of([:reverse])) + shift("b", 200, uses_of([:convolve]))
   last = "again: {uses_of([:crc])}\n{shift("c", 60, uses_of([:convolve]))}jump again"
   expect left_in_software(earlier + last, default_design, 200_000) == []
+}
+
+type Crowded = Int where 4 <= it <= 14
+type Quick = Int where 1 <= it <= 100
+
+// This says nothing about how the policy works, so it holds any policy to using the room there is.
+test "whatever earlier shifts left, a loop's instructions reach the strip if they fit together" (
+  seed: u32,
+  columns: Crowded,
+  column_cycles: Quick,
+  stall: strip.Percent,
+  has_occasional_others: Bool,
+) {
+  set_time_limit(120s)
+  var rng = random.new(seed), order = copy Special.all[..], source = ""
+  rng.shuffle(edit order)
+  for special in order {
+    source.add(shift("only_{special.name}", 200, uses_of([special])))
+  }
+
+  var wanted = List<Special>(), others = List<Special>()
+  rng.shuffle(edit order)
+  for special in order {
+    fits = wanted.sum(each => each.width) + special.width <= columns
+    if fits { wanted.push(special) } else { others.push(special) }
+  }
+
+  // Some are used more than the rest, and the padding makes them all a smaller share of the time.
+  var body = "set r1, 0\n".repeat(rng.below(60))
+  for special in wanted { body.add("{uses_of([special])}\n".repeat(1 + rng.below(4))) }
+  source.add("again:\n{shift("steady", 50, body)}")
+  if has_occasional_others { source.add(uses_of(others)) }
+
+  left = left_in_software("{source}\njump again", Design { columns, column_cycles, stall }, 300_000)
+  expect left.filter(special => wanted.has(special)) == []
 }
