@@ -20,7 +20,7 @@
 - Fallbacks while an instruction is loading appear in the summary's "cycles lost", but don't count toward its next load.
 - An instruction's demand is the time that its circuit has saved lately, or would have. It halves in the time that 32 columns take to load, or in 2,000 cycles if that's longer.
 - A load goes where it evicts the least demand, then the fewest instructions, and then leftmost. It needs more than 1.5 times the demand that it evicts. A refusal stands for one column's load time.
-- A lone victim that would fit elsewhere counts only for what moving it would cost, if that's less: twice its load's time, and the demand that it would evict in turn. It comes back by the usual rule, after losing a load's time.
+- Failing that, it looks for room as if the strip were packed from the left, leaving out the instructions in least demand, and then moving the fewest columns. It needs more than 1.5 times the demand that's left out, and must have lost its own load's time plus twice that of the instructions to be moved. It goes where the packed part ends, and any that it evicts come back by the same rules, after losing a load's time.
 - An instruction that's wider than the strip always runs in software.
 - The time saved is negative if loads didn't pay off. A run's time includes its last result, but not the rest of an unfinished load. The history shows a load as ready if it finishes within that time.
 - After a fault or at `--max-cycles`, the summary is still printed. An instruction that has started, or is waiting for a register, is finished, so the total can pass the limit.

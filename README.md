@@ -9,17 +9,17 @@ An emulator of an invented processor with a small strip of reconfigurable hardwa
 The demo is a day at a radio tower. Here's its evening, when `convolve` is moved aside to make room for `crc`, and its total. Each letter is a column, in lower case while it's loading. demo/day.txt has the whole report.
 
             cycle  strip     event
-          877,165  IIVVVV..  out 0x9d661688
-          972,078  II......  evict convolve
-          972,078  II..cccc  load crc (lost 71,709, costs 2,000)
-          974,078  II..CCCC  crc is ready
-          975,793  ....CCCC  evict interleave
-          975,793  vvvvCCCC  load convolve (lost 2,014, costs 2,000)
-          977,793  VVVVCCCC  convolve is ready
+          863,526  IIVVVV..  out 0x9d661688
+          921,479  ..VVVV..  evict interleave
+          921,479  ........  evict convolve
+          921,479  cccc....  load crc (lost 43,989, costs 2,000)
+          923,479  CCCC....  crc is ready
+          925,876  CCCCvvvv  load convolve (lost 2,014, costs 2,000)
+          927,876  CCCCVVVV  convolve is ready
 
     software alone  11,530,654  cycles
-    with the strip   2,423,694  cycles, 3,125 of them stalled by loads
-    time saved       9,106,960  cycles (79.0%)
+    with the strip   2,391,837  cycles, 3,125 of them stalled by loads
+    time saved       9,138,817  cycles (79.3%)
 
 | Option of `run` | Default | Meaning |
 |-|-|-|
@@ -88,5 +88,5 @@ A model works out whole runs for itself, keeping the strip a column at a time. I
 Other tests cover:
 - That the special instructions compute what the table says, against versions that go a bit at a time.
 - That the opcodes, widths and times are the ones on this page, and that the ordinary instructions do what it says.
-- That a short steady loop stops causing loads.
+- That a short steady loop stops causing loads, and gets all of its instructions loaded if they fit together, whatever ran before it.
 - The format, the assembler, the options and the messages.

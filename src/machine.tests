@@ -134,6 +134,17 @@ test "a favorite makes way for one in modest use, once that has lost enough" {
   expect left_in_software(earlier + last, default_design, 200_000) == []
 }
 
+fn shuffled_specials(edit rng: random.Rng) -> List<Special> {
+  var order = copy Special.all[..]
+  rng.shuffle(edit order)
+  order
+}
+
+// Each instruction has a shift to itself, so the strip is left with whatever that happens to give.
+fn earlier_shifts(edit rng: random.Rng) -> Text {
+  shuffled_specials(edit rng).map(special => shift(special.name, 200, uses_of([special]))).join("")
+}
+
 type Crowded = Int where 4 <= it <= 14
 type Quick = Int where 1 <= it <= 100
 
@@ -146,15 +157,9 @@ test "whatever earlier shifts left, a loop's instructions reach the strip if the
   has_occasional_others: Bool,
 ) {
   set_time_limit(120s)
-  var rng = random.new(seed), order = copy Special.all[..], source = ""
-  rng.shuffle(edit order)
-  for special in order {
-    source.add(shift("only_{special.name}", 200, uses_of([special])))
-  }
-
+  var rng = random.new(seed), source = earlier_shifts(edit rng)
   var wanted = List<Special>(), others = List<Special>()
-  rng.shuffle(edit order)
-  for special in order {
+  for special in shuffled_specials(edit rng) {
     fits = wanted.sum(each => each.width) + special.width <= columns
     if fits { wanted.push(special) } else { others.push(special) }
   }
@@ -167,4 +172,21 @@ test "whatever earlier shifts left, a loop's instructions reach the strip if the
 
   left = left_in_software("{source}\njump again", Design { columns, column_cycles, stall }, 300_000)
   expect left.filter(special => wanted.has(special)) == []
+}
+
+test "whatever earlier shifts left, a short loop stops causing loads, even if it can't all fit" (
+  seed: u32,
+  columns: Crowded,
+  column_cycles: Quick,
+  stall: strip.Percent,
+) {
+  set_time_limit(120s)
+  var rng = random.new(seed)
+  body = List.filled_by(1 + rng.below(12), _ => Special.all[rng.below(Special.all.size)])
+  program = assembler.assemble("{earlier_shifts(edit rng)}again: {uses_of(body)}\njump again")
+  var machine = Machine(program, Design { columns, column_cycles, stall }), events = List<Event>()
+  machine.run(200_000, edit events)
+  events.clear()
+  machine.run(250_000, edit events)
+  expect events == []
 }

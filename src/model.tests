@@ -132,7 +132,7 @@ fn Model.consider_load(edit self, special: Special) {
   cost = special.width * @design.column_cycles
   if @lost[Int(special)] < cost { return }
   if @columns.any(column => column.owner == special or column.ready_at > @now) { return }
-  first = @chooser.choose(@owners(), special, @now) else return
+  first = @chooser.choose(@owners(), special, @lost[Int(special)], @now) else return
 
   for column in @columns[first..first + special.width] { @now = max(@now, column.busy_until) }
   for victim in owners_of(@owners(), special, first) {

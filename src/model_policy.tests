@@ -21,19 +21,26 @@ pub fn Chooser.note_use(edit self, special: Special, now: Int) {
   @demand[Int(special)] += special.software_cycles - special.latency
 }
 
-pub fn Chooser.choose(edit self, owners: [Special?], special: Special, now: Int) -> Int? {
+pub fn Chooser.choose(
+  edit self,
+  owners: [Special?],
+  special: Special,
+  lost: Int,
+  now: Int,
+) -> Int? {
   if @refused_at[Int(special)] is some(at) and now - at < @column_cycles { return none }
   offers = places(owners, special).map(first => {
     victims = owners_of(owners, special, first)
-    var price = @demand_of(victims)
-    if victims[..] is [victim] {
-      for move in @prices_of_moves(owners, victim, special, first) { price = min(price, move) }
-    }
-
-    (price, victims.size, first)
+    (@demand_of(victims), victims.size, first)
   })
 
   if offers.min() is some((price, _, first)) and 2 * @demand[Int(special)] > 3 * price {
+    return first
+  }
+
+  if @packings(owners, special).min() is some((price, moved, first))
+      and 2 * @demand[Int(special)] > 3 * price
+      and lost >= special.width * @column_cycles + 2 * moved * @column_cycles {
     return first
   }
 
@@ -41,20 +48,19 @@ pub fn Chooser.choose(edit self, owners: [Special?], special: Special, now: Int)
   none
 }
 
-// The price of each other place that `victim` could have, once `special` is at `first`.
-fn Chooser.prices_of_moves(
-  self,
-  owners: [Special?],
-  victim: Special,
-  special: Special,
-  first: Int,
-) -> List<Int> {
-  var after = owners.map(owner => if owner == victim { none } else { owner })
-  after[first..first + special.width].fill(special)
-  places(after, victim).filter_map(place => {
-    displaced = owners_of(after, victim, place)
-    if displaced.has(special) { return none }
-    2 * victim.width * @column_cycles + @demand_of(displaced)
+// For each group whose leaving would make room: its demand, how many of the other columns would
+// have to move, and the first gap.
+fn Chooser.packings(self, owners: [Special?], special: Special) -> List<(Int, Int, Int)> {
+  var groups: List<List<Special>> = [[]]
+  for loaded in Special.all.filter(each => owners.has(each)) {
+    groups.append(groups.map(group => group + [loaded]))
+  }
+
+  groups.filter_map(leaving => {
+    is_free = owners.map(owner => owner is not some(loaded) or leaving.has(loaded))
+    if is_free.count(free => free) < special.width { return none }
+    gap = is_free.find(true) else panic("there's room")
+    (@demand_of(leaving), is_free[gap..].count(free => not free), gap)
   })
 }
 

@@ -56,53 +56,81 @@ fn Policy.choose_column(self, strip: Strip, special: Special) -> Columns? {
     if price < least { (best, least) = (column, price) }
   }
 
-  // Without a margin, two instructions in equal demand would keep evicting each other.
   (displaced_demand, _) = least
-  if 2 * @demand[Int(special)] > 3 * displaced_demand { best } else { none }
+  if @outweighs(special, displaced_demand) { best } else { @choose_by_packing(strip, special) }
+}
+
+// Without a margin, two instructions in equal demand would keep evicting each other.
+fn Policy.outweighs(self, special: Special, displaced_demand: Int) -> Bool {
+  2 * @demand[Int(special)] > 3 * displaced_demand
 }
 
 // What a load at this column would cost the instructions that it evicts, and their number.
 fn Policy.price(self, strip: Strip, special: Special, column: Columns) -> (Int, Int) {
-  var demand = 0, victims = 0, last_victim = special
+  var demand = 0, victims = 0
   for other in Special.all {
     if strip.is_in_the_way(other, special, column) {
       demand += @demand[Int(other)]
       victims += 1
-      last_victim = other
     }
-  }
-
-  // Otherwise a favorite in the middle of the strip would keep out one that fits beside it. Several
-  // victims aren't priced this way, since they might all be counting on the same columns.
-  if victims == 1 and @price_of_move(strip, last_victim, special, column) is some(price) {
-    demand = min(demand, price)
   }
 
   (demand, victims)
 }
 
-// What it would cost for `victim` to come back in another place, once `special` has this column.
-fn Policy.price_of_move(
-  self,
-  strip: Strip,
-  victim: Special,
-  special: Special,
-  column: Columns,
-) -> Int? {
-  var least: Int? = none
-  for place in 0..=strip.design.columns - victim.width {
-    if place < column + special.width and column < place + victim.width { continue }
+// A favorite in the middle of the strip mustn't keep out an instruction that would fit beside it.
+// So this looks for room as if the strip were packed from the left, and returns the column where
+// the packed part ends. A favorite that's evicted from there comes back further along.
+fn Policy.choose_by_packing(self, strip: Strip, special: Special) -> Columns? {
+  claim if result is some(column) { column + special.width <= strip.design.columns }
 
-    // It has to lose the cost of a load first, and loses about as much again while it loads.
-    var price = 2 * strip.design.load_cycles(victim)
-    for other in Special.all {
-      if other != victim and strip.is_in_the_way(other, victim, place) {
-        price += @demand[Int(other)]
-      }
-    }
-
-    least = min(price, least else price)
+  // Only those that it outweighs could be left out, and usually there are none.
+  var weaker: Group = 0
+  for other in Special.all {
+    is_loaded = strip.units[Int(other)] is not none
+    if is_loaded and @outweighs(special, @demand[Int(other)]) { weaker |= group_of(other) }
   }
 
-  least
+  var best: Packing? = none
+  for leaving in 0..=weaker {
+    if leaving & ~weaker != 0 { continue }
+    packing = @packing_of(strip, leaving)
+    fits = packing.packed_width + packing.moving_width + special.width <= strip.design.columns
+    if fits and (best is not some(least) or packing < least) { best = packing }
+  }
+
+  Packing { dropped_demand, moving_width, packed_width } = try best
+
+  // One that moves has to lose the cost of a load first, and about as much again while it loads.
+  // That's paid once, so it's weighed against all the time lost, and not against demand.
+  cost = (special.width + 2 * moving_width) * strip.design.column_cycles
+  if strip.lost[Int(special)] < cost or not @outweighs(special, dropped_demand) { return none }
+  packed_width
+}
+
+// The demand of the instructions that would give up their room, the width of those that would have
+// to move, and the width of those that are already side by side at the left. Less is better.
+data Packing { dropped_demand: Int, moving_width: Size, packed_width: Size }
+
+Packing is Ordered
+
+// A set of special instructions, with a bit for each.
+type Group = u8
+
+fn group_of(special: Special) -> Group { u8(1) << Int(special) }
+
+fn Policy.packing_of(self, strip: Strip, leaving: Group) -> Packing {
+  // `taken` has a bit for each column of the instructions that stay.
+  var dropped_demand = 0, taken = u64(0)
+  for other in Special.all {
+    unit = strip.units[Int(other)] else continue
+    if leaving & group_of(other) == 0 {
+      taken |= ((u64(1) << other.width) - 1) << unit.column
+    } else {
+      dropped_demand += @demand[Int(other)]
+    }
+  }
+
+  packed_width = (~taken).trailing_zeros()
+  Packing { dropped_demand, moving_width: taken.count_ones() - packed_width, packed_width }
 }

@@ -56,26 +56,39 @@ test "an old favorite fades" {
   expect policy.choose_column(built, :crc) == 0
 }
 
+// Each fallback of crc loses 33 cycles.
+fn after_crcs(take built: Strip, fallbacks: Int) -> Strip {
+  for _ in 0..fallbacks { _ = built.run(:crc, 0, 0, 0) }
+  built
+}
+
 test "a favorite is pushed aside only if there's room for both" {
   counts: List<(Special, Int)> = [(:distance, 100), (:crc, 10)]
-  roomy = strip_with(7, [(:distance, 2)])
+  roomy = after_crcs(strip_with(7, [(:distance, 2)]), 10)
   expect policy_after(roomy, counts).choose_column(roomy, :crc) == 0
 
-  tight = strip_with(6, [(:distance, 2)])
+  tight = after_crcs(strip_with(6, [(:distance, 2)]), 10)
   expect policy_after(tight, counts).choose_column(tight, :crc) is none
 }
 
-test "a move has to be worth the reload, and whatever that evicts in turn" {
-  built = strip_with(8, [(:interleave, 0), (:convolve, 2)])
+test "a move has to be worth the reload, and whatever loses its room" {
+  // The load of crc takes 40 cycles, and convolve's counts twice. A use of interleave is worth 28.
   for (interleaves, crcs, expected) in [
     (0, 3, false),
     (0, 4, true),
-    (10, 16, false),
-    (10, 17, true),
+    (10, 12, false),
+    (10, 13, true),
   ] {
+    built = after_crcs(strip_with(8, [(:interleave, 0), (:convolve, 2)]), crcs)
     policy = policy_after(built, [(:convolve, 100), (:interleave, interleaves), (:crc, crcs)])
-    expect policy.choose_column(built, :crc) == if expected { 4 } else { none }
+    expect policy.choose_column(built, :crc) == if expected { 0 } else { none }
   }
+}
+
+test "favorites that are already side by side at the left aren't moved" {
+  built = after_crcs(strip_with(9, [(:reverse, 0), (:distance, 4)]), 4)
+  policy = policy_after(built, [(:reverse, 100), (:distance, 100), (:crc, 1)])
+  expect policy.choose_column(built, :crc) == 2
 }
 
 test "a refusal stands for one column's time" {
