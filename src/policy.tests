@@ -1,6 +1,6 @@
 // Demand halves every 2000 cycles.
-fn strip_with(columns: Columns, units: [(Special, Columns)]) -> Strip {
-  var built = Strip(Design { columns, column_cycles: 10, stall: 0 }), now = 0
+fn strip_with(columns: Columns, units: [(Special, Columns)], column_cycles: Int = 10) -> Strip {
+  var built = Strip(Design { columns, column_cycles, stall: 0 }), now = 0
   for (special, column) in units {
     while not built.may_load(special, now) { now = built.run(special, 0, 0, now).resumes_at }
     now = built.load(special, column, now).ready_at
@@ -81,6 +81,15 @@ test "a move has to be worth the reload, and whatever loses its room" {
   ] {
     built = after_crcs(strip_with(8, [(:interleave, 0), (:convolve, 2)]), crcs)
     policy = policy_after(built, [(:convolve, 100), (:interleave, interleaves), (:crc, crcs)])
+    expect policy.choose_column(built, :crc) == if expected { 0 } else { none }
+  }
+}
+
+test "a move may begin once the loss reaches its cost, and not a cycle sooner" {
+  // Crc's 4 columns and twice convolve's 4 take 132 cycles, which four fallbacks lose exactly.
+  for (column_cycles, expected) in [(11, true), (12, false)] {
+    built = after_crcs(strip_with(8, [(:convolve, 2)], column_cycles), 4)
+    policy = policy_after(built, [(:convolve, 100), (:crc, 4)])
     expect policy.choose_column(built, :crc) == if expected { 0 } else { none }
   }
 }
