@@ -66,7 +66,7 @@ These hold for every program and every setting of the options.
 **The strip**
 - Loaded instructions never overlap, or hang over the strip's edge.
 - An instruction runs in hardware exactly when its whole load has finished.
-- A load evicts just the instructions that have one of its columns, and only when they're neither loading nor busy. It waits no longer than that. Over a whole run, no column is rewritten while a result is on its way through it, and nothing starts on a column that's being rewritten.
+- An instruction leaves the strip only when a load evicts it. A load evicts just the instructions that have one of its columns, and only when they're neither loading nor busy. It waits no longer than that. Over a whole run, no column is rewritten while a result is on its way through it, and nothing starts on a column that's being rewritten.
 - There's one load at a time. It begins only once the time lost since the instruction was last on the strip has reached the time that the load takes.
 
 **Time**

@@ -162,6 +162,8 @@ inline fn Machine.step(edit self, edit events: List<Event>) {
     }
   }
 
+  claim changed_by_the_rules(old @strip, @strip, old @now)
+
   claim (old events).is_prefix_of(events)
   claim @progress.printed == old @progress.printed + values_in(events[(old events).size..])
 
@@ -234,6 +236,7 @@ fn Machine.run_special(
   edit events: List<Event>,
 ) {
   claim took_its_time(old self, self, special, d, old @now)
+  claim changed_by_the_rules(old @strip, @strip, old @now)
 
   // A load is only considered when its instruction is wanted again, so a last use never causes one.
   @policy.note_use(special, @now)
@@ -289,4 +292,32 @@ spec fn took_its_time(
   }
 
   is_on_time and is_in_place and is_awaited
+}
+
+// Whether all that became of the strip, in a step that began at `now`, is allowed. The strip's own
+// claims are about calls of its methods, so they don't stop the processor from replacing it.
+spec fn changed_by_the_rules(was: Strip, is_now: Strip, now: Int) -> Bool {
+  every each: Special {
+    match (was.units[Int(each)], is_now.units[Int(each)]) {
+      (none, none) => true
+      (some(before), some(after)) => after.column == before.column
+        and after.ready_at == before.ready_at
+        and after.busy_until >= before.busy_until
+
+      // It arrives only once it has lost the time of a load, and then that load takes its time.
+      (none, some(loaded)) => was.lost[Int(each)] >= each.width * was.design.column_cycles
+        and load_began_at(was, each, loaded) >= now
+
+      // It leaves only for a new load, which begins once it's neither loading nor busy.
+      (some(evicted), none) => any other in Special.all {
+        was.units[Int(other)] is none
+          and is_now.units[Int(other)] is some(loaded)
+          and load_began_at(was, other, loaded) >= max(evicted.ready_at, evicted.busy_until)
+      }
+    }
+  }
+}
+
+spec fn load_began_at(on: Strip, special: Special, unit: strip.Unit) -> Int {
+  unit.ready_at - special.width * on.design.column_cycles
 }
