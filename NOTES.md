@@ -15,7 +15,7 @@
 7. However badly its guesses turn out, the strip never makes a program more than twice as slow.
 
 ## Other rules that a user would notice
-- A load is considered only when its instruction is next used, so a last use never causes one.
+- A load is considered only as its instruction is about to be used, so the time that a use loses can't cause one before the next use. That may be the last, and then the load is wasted.
 - There's one load at a time. One that has to evict a busy instruction waits for its last result, and so does the processor. That wait isn't counted as a stall.
 - Fallbacks while an instruction is loading appear in the summary's "cycles lost", but don't count toward its next load.
 - An instruction's demand is the time that its circuit has saved lately, or would have. It halves in the time that 32 columns take to load, or in 2,000 cycles if that's longer.
@@ -23,5 +23,6 @@
 - Failing that, it looks for room as if the strip were packed from the left, leaving out the instructions in least demand, and then moving the fewest columns. It needs more than 1.5 times the demand that's left out, and must have lost its own load's time plus twice that of the instructions to be moved. It goes where the packed part ends, and any that it evicts come back by the same rules, after losing a load's time.
 - An instruction that's wider than the strip always runs in software.
 - The time saved is negative if loads didn't pay off. A run's time includes its last result, but not the rest of an unfinished load. The history shows a load as ready if it finishes within that time.
-- After a fault or at `--max-cycles`, the summary is still printed. An instruction that has started, or is waiting for a register, is finished, so the total can pass the limit.
+- After a fault or at `--max-cycles`, the summary is still printed. The total can pass the limit by a load's whole stall, and a few dozen cycles. There's no summary after Ctrl-C.
 - A program with an unknown opcode, an unknown register or an incomplete instruction is refused before it runs. Fields that an opcode doesn't use are ignored, except that it waits for the registers in them.
+- A line of assembly ends at LF or CR LF. A lone CR is a space, so it doesn't end a comment.

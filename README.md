@@ -26,9 +26,9 @@ The demo is a day at a radio tower. Here's its evening, when `convolve` is moved
 | `--columns N` | 8 | The strip's width, up to 64. With 0, everything runs in software |
 | `--column-cycles N` | 500 | The time to load one column, from 1 to a billion |
 | `--stall N` | 25 | The percentage of a load for which the processor is stalled. It runs on during the rest |
-| `--max-cycles N` | none | Start no instruction once this many cycles have passed |
+| `--max-cycles N` | none | Fetch no instruction once this many cycles have passed. One that's been fetched is finished, after any wait for a register or for its load |
 
-A file named `-` is standard input. The exit code is 0 if the program halts, 1 if it faults, 2 for bad input or options, 3 if output was lost, and 4 at `--max-cycles`.
+A file named `-` is standard input. The exit code is 0 if the program halts, 1 if it faults, 2 for bad input or options, 3 if output was lost, 4 at `--max-cycles`, and 141 if the reader of a pipe has gone.
 
 ## The processor
 It has 16 registers of 32 bits, of which r0 is always 0, and 65,536 words of memory, addressed by word. All start as zeros. The program is kept apart, and starts at instruction 0. It's a fault to run past its end, or to use an address outside memory.
@@ -45,7 +45,7 @@ An instruction is eight bytes: the opcode, the registers d, a and b, and a littl
 | 20, 21 | `jump x`, `call d, x` | Goes to instruction x. `call` puts the next one's index in d |
 | 22 to 25 | `beq a, b, label`, and `bne`, `blt`, `bge` | Branches, comparing without signs |
 
-A special instruction is written `crc d, a, x`. On the strip it starts in one cycle, and its result comes after its latency. Until then its circuit is busy, and any instruction that names d waits. In software it runs a routine of ordinary operations, and loses the difference between those two times.
+A special instruction is written `crc d, a, x`. On the strip it starts in one cycle, and its result comes after its latency. Until then any instruction that names d waits, and the circuit is busy: it can start another use, but can't be evicted. In software it runs a routine of ordinary operations, and loses the difference between those two times.
 
 | Opcode | Name | Columns | Latency | Software | d is |
 |-|-|-|-|-|-|

@@ -238,7 +238,7 @@ fn Machine.run_special(
   claim took_its_time(old self, self, special, d, old @now)
   claim changed_by_the_rules(old @strip, @strip, old @now)
 
-  // A load is only considered when its instruction is wanted again, so a last use never causes one.
+  // A load is considered before the use and not after it, since it may never be wanted again.
   @policy.note_use(special, @now)
   edit tally = @tallies[Int(special)]
   if @strip.may_load(special, @now) and @policy.decide(@strip, special, @now) is some(column) {

@@ -22,7 +22,7 @@ data RunOptions {
   columns: strip.Columns = 8,  // the strip's width
   column_cycles: strip.ColumnCycles = 500,  // the cycles that it takes to load one column
   stall: strip.Percent = 25,  // the percentage of a load for which the processor is stalled
-  max_cycles: CycleLimit?,  // start no instruction once this many cycles have passed
+  max_cycles: CycleLimit?,  // fetch no instruction once this many cycles have passed
 }
 
 type CycleLimit = Int where it >= 0
