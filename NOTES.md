@@ -1,8 +1,10 @@
 # Notes
 
 ## Open questions about the spec
-- **Does a load hold up the processor?** SPEC.md calls it a delay, but also speaks of instructions that are half loaded, which only matters if the program runs on. So it does both: the processor is stalled for the first part of a load, and runs on during the rest. `--stall 0` and `--stall 100` give the two pure readings. The cost that must be lost first is always the whole load's time.
+- **Does a load hold up the processor?** SPEC.md calls it a delay, but also speaks of instructions that are half loaded, which only matters if the program runs on. So it does both: the processor is stalled for the first part of a load, and runs on during the rest. `--stall 0` and `--stall 100` give the two pure readings. The cost that must be lost first is always the whole load's time. It leaves out any wait for a busy victim, which is at most 4 cycles.
 - **Since when is lost time counted?** Since the instruction was last evicted, or else since the start. So a loss pays for one load only.
+- **Should it learn from loads that didn't pay off?** It doesn't. If two instructions take turns on a strip with room for one, and each burst ends just as its load does, they swap on every turn and gain nothing. Asking for a greater loss after a wasted load would stop that, but would be slower to follow a real change of workload.
+- **Should `--max-cycles` be exact?** An instruction that's been fetched is finished, so it can print, or stall for a load, after the limit. The alternative is to stop partway through it, and report a stall that no instruction has used.
 - **SPEC.md gives no instruction set, sizes or timings.** They're all invented, and README.md lists them.
 
 ## Rules that must always hold
