@@ -1,6 +1,6 @@
 # ondemand
 
-An emulator of an invented processor with a small strip of reconfigurable hardware. A special instruction runs in software until it has lost as much time as a load would take. Then it's loaded, if it's worth more than what it would evict. The command prints the strip's history, and the time saved against software alone.
+An emulator of an invented processor with a small strip of reconfigurable hardware. A special instruction runs in software until it has lost as much time as a load would take, or more if its loads have been wasted. Then it's loaded, if it's worth more than what it would evict. The command prints the strip's history, and the time saved against software alone.
 
     stet build
     tmp/main assemble demo/day.s > tmp/day.bin
@@ -29,6 +29,17 @@ The demo is a day at a radio tower. Here's its evening, when `convolve` is moved
 | `--max-cycles N` | none | Fetch no instruction once this many cycles have passed. One that's been fetched is finished, after any wait for a register or for its load |
 
 A file named `-` is standard input. The exit code is 0 if the program halts, 1 if it faults, 2 for bad input or options, 3 if output was lost, 4 at `--max-cycles`, and 141 if the reader of a pipe has gone.
+
+## Learning from wasted loads
+A load is considered only once the time lost since its instruction was last on the strip has reached that instruction's **need**, which starts as the load's time. A circuit has **saved** its software time less its latency for each of its runs since its latest load. If it's evicted having saved less than twice that load's time, the load was **wasted**: the need doubles, up to 256 times the load's time, and the history says so.
+
+    evict crc (saved 2,805, now needs 4,000)
+
+After any other eviction, the need goes back to the load's time.
+
+This is still a guess, and it has two limits:
+- Turns that are a little longer can still swap at a loss. On 4 columns, 100 rounds of `crc` and then `convolve` make 24 loads with 600 uses in a turn. With 700 they make 200, and take longer than if `convolve` had been left on the strip.
+- After many wasted loads, a real change of workload is followed late. A need doesn't fade with time, so with the default options `crc` may have to lose 512,000 cycles first, even beside free columns.
 
 ## The processor
 It has 16 registers of 32 bits, of which r0 is always 0, and 65,536 words of memory, addressed by word. All start as zeros. The program is kept apart, and starts at instruction 0. It's a fault to run past its end, or to use an address outside memory.

@@ -7,7 +7,7 @@ import ./instruction { Instruction }
 import ./machine { Event, Machine, State, Tally }
 import ./model_policy { Chooser, owners_of }
 import ./special { Special }
-import ./strip { Design, Load }
+import ./strip { Design, Load, Waste }
 import ./workload { Ending, draw_program }
 
 pub data Column { owner: Special? = none, ready_at: Int = 0, busy_until: Int = 0 }
@@ -27,6 +27,9 @@ pub data Model {
   value_at: [Int; 16] = [0; 16],
   last_result_at: Int = 0,
   lost: [Int; 6] = [0; 6],
+  // Each instruction's runs in hardware before its latest load, and its latest run of wasted loads.
+  runs_before_load: [Int; 6] = [0; 6],
+  wasted_in_a_row: [Int; 6] = [0; 6],
   tallies: [Tally; 6] = [Tally {}; 6],
   stalled: Int = 0,
   software_alone: Int = 0,
@@ -127,22 +130,45 @@ fn Model.write(edit self, register: u8, value: Int) {
 
 fn Model.owners(self) -> List<Special?> { @columns.map(column => column.owner) }
 
+// Eight doublings make 256.
+fn Model.need(self, special: Special) -> Int {
+  special.width * @design.column_cycles * 2.pow(min(@wasted_in_a_row[Int(special)], 8))
+}
+
+fn Model.evict(edit self, victim: Special) -> Waste? {
+  for edit column in @columns {
+    if column.owner == victim { column = Column {} }
+  }
+
+  runs = @tallies[Int(victim)].hardware_runs - @runs_before_load[Int(victim)]
+  saved = runs * (victim.software_cycles - victim.latency)
+  if saved < 2 * victim.width * @design.column_cycles {
+    @wasted_in_a_row[Int(victim)] += 1
+    need = @need(victim)
+    @add_line(
+      @now,
+      "evict {victim.name} (saved {saved.with_commas()}, now needs {need.with_commas()})",
+    )
+    return Waste { saved, need }
+  }
+
+  @wasted_in_a_row[Int(victim)] = 0
+  @add_line(@now, "evict {victim.name}")
+  none
+}
+
 fn Model.consider_load(edit self, special: Special) {
   @chooser.note_use(special, @now)
   cost = special.width * @design.column_cycles
-  if @lost[Int(special)] < cost { return }
+  if @lost[Int(special)] < @need(special) { return }
   if @columns.any(column => column.owner == special or column.ready_at > @now) { return }
   first = @chooser.choose(@owners(), special, @lost[Int(special)], @now) else return
 
   for column in @columns[first..first + special.width] { @now = max(@now, column.busy_until) }
-  for victim in owners_of(@owners(), special, first) {
-    for edit column in @columns {
-      if column.owner == victim { column = Column {} }
-    }
+  var wasted: [Waste?; 6] = [none; 6]
+  for victim in owners_of(@owners(), special, first) { wasted[Int(victim)] = @evict(victim) }
 
-    @add_line(@now, "evict {victim.name}")
-  }
-
+  @runs_before_load[Int(special)] = @tallies[Int(special)].hardware_runs
   @columns[first..first + special.width].fill(Column { owner: special, ready_at: @now + cost })
   lost = replace(edit @lost[Int(special)], 0)
   @add_line(@now, "load {special.name} (lost {lost.with_commas()}, costs {cost.with_commas()})")
@@ -157,6 +183,7 @@ fn Model.consider_load(edit self, special: Special) {
     begins_at: @now,
     resumes_at: @now + stall,
     ready_at: @now + cost,
+    wasted,
   }))
 
   @tallies[Int(special)].loads += 1

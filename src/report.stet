@@ -49,7 +49,12 @@ fn History.evict_for(edit self, load: Load, special: Special, edit text: Text) {
     if letter == special.letter { letter = empty }
   }
 
-  @add_line(load.begins_at, "evict {special.name}", edit text)
+  var message = "evict {special.name}"
+  if load.wasted[Int(special)] is some(waste) {
+    message.add(" (saved {waste.saved.with_commas()}, now needs {waste.need.with_commas()})")
+  }
+
+  @add_line(load.begins_at, message, edit text)
 }
 
 fn History.draw(edit self, load: Load, letter: u8) {

@@ -1,5 +1,5 @@
-// The reconfigurable strip: what's loaded where, and how much time each absent instruction has
-// lost. Only `run` and `load` change it, so the rules that they keep hold under any policy.
+// The reconfigurable strip: what's loaded where, and how much time each absent instruction has lost
+// and needs to lose. Only `run` and `load` change it, so their rules hold under any policy.
 import ./hardware
 import ./software
 import ./special { Special, special_count }
@@ -14,9 +14,12 @@ pub data Design { columns: Columns, column_cycles: ColumnCycles, stall: Percent 
 
 pub fn Design.load_cycles(self, special: Special) -> Int { special.width * @column_cycles }
 
+// An instruction never needs to lose more than the time of this many loads.
+const max_need_loads = 256
+
 // An instruction's circuit, from the moment that its load begins. Its last result so far comes out
-// at `busy_until`.
-pub data Unit { column: Columns, ready_at: Int, busy_until: Int }
+// at `busy_until`, and its runs have saved `saved` cycles over software.
+pub data Unit { column: Columns, ready_at: Int, busy_until: Int, saved: Int = 0 }
 
 // A load, or a run on the strip, has its instruction's columns from `from` until `until`.
 spec data Job { special: Special, column: Int, is_load: Bool, from: Int, until: Int }
@@ -26,6 +29,8 @@ pub type Strip {
   pub readonly units: [Unit?; special_count] = [none; special_count],
   // The cycles that each instruction has lost to software since it was last on the strip.
   pub readonly lost: [Int; special_count] = [0; special_count],
+  // The cycles that each instruction must lose before it may be loaded. Wasted loads raise this.
+  pub readonly need: [Int; special_count],
   // There's one loader, and this is when it finishes its latest load.
   pub readonly loader_free_at: Int = 0,
   // When the processor was last told to go on. No caller may give an earlier time.
@@ -77,14 +82,16 @@ pub fn Strip.new(design: Design) -> Strip {
     result.units[Int(each)] is none and result.lost[Int(each)] == 0
   }
 
-  Strip { design }
+  var need = [0; special_count]
+  for special in Special.all { need[Int(special)] = design.load_cycles(special) }
+  Strip { design, need }
 }
 
 // The processor goes on at `resumes_at`, and may use the value from `value_at`.
 pub data Run { value: u32, in_hardware: Bool, resumes_at: Int, value_at: Int }
 
 // Runs an instruction on its circuit if that's ready, and otherwise in software.
-pub fn Strip.run(edit self, special: Special, a: u32, b: u32, now: Int) -> Run {
+pub inline fn Strip.run(edit self, special: Special, a: u32, b: u32, now: Int) -> Run {
   proved require now >= @clock
 
   // The result is the same wherever it runs.
@@ -134,6 +141,7 @@ pub fn Strip.run(edit self, special: Special, a: u32, b: u32, now: Int) -> Run {
   if edit @units[Int(special)] is some(unit) and unit.ready_at <= now {
     value_at = now + special.latency
     unit.busy_until = max(unit.busy_until, value_at)
+    unit.saved += special.software_cycles - special.latency
     value = hardware.compute(special, a, b)
     @jobs = proof_only(
       @jobs + [Job { special, column: unit.column, is_load: false, from: now, until: value_at }]
@@ -158,7 +166,7 @@ spec fn has_stayed(was: Unit?, is_now: Unit?) -> Bool {
     and later.busy_until >= earlier.busy_until
 }
 
-// Whether an absent instruction has lost enough time to pay for a load, and the loader is free.
+// Whether an absent instruction has lost as much time as it needs to, and the loader is free.
 pub fn Strip.may_load(self, special: Special, now: Int) -> Bool {
   // There's one load at a time, and an instruction that's on the strip is never loaded over itself.
   claim every each: Special {
@@ -166,7 +174,7 @@ pub fn Strip.may_load(self, special: Special, now: Int) -> Bool {
   }
 
   @units[Int(special)] is none
-    and @lost[Int(special)] >= @design.load_cycles(special)
+    and @lost[Int(special)] >= @need[Int(special)]
     and @loader_free_at <= now
 }
 
@@ -186,6 +194,16 @@ pub fn Strip.is_in_the_way(self, other: Special, special: Special, column: Colum
     and column < unit.column + other.width
 }
 
+// What a circuit had saved when it was evicted too soon, and what its instruction now needs.
+pub data Waste { saved: Int, need: Int }
+
+// Judges the load of a circuit that's being evicted. It's none if that load paid off.
+fn Strip.waste_of(self, special: Special, evicted: Unit) -> Waste? {
+  cycles = @design.load_cycles(special)
+  if evicted.saved >= 2 * cycles { return none }
+  Waste { saved: evicted.saved, need: min(2 * @need[Int(special)], max_need_loads * cycles) }
+}
+
 // The processor is stalled from `begins_at` until `resumes_at`.
 pub data Load {
   special: Special,
@@ -194,6 +212,8 @@ pub data Load {
   begins_at: Int,
   resumes_at: Int,
   ready_at: Int,
+  // This has an entry for each instruction that it evicts whose own load was wasted.
+  wasted: [Waste?; special_count] = [none; special_count],
 }
 
 // Waits until the instructions that are in the way have finished their work, evicts them, and
@@ -245,11 +265,15 @@ pub fn Strip.load(edit self, special: Special, column: Columns, now: Int) -> Loa
     }
   }
 
-  var begins_at = now, units = @units
+  var begins_at = now, units = @units, need = @need
+  var wasted: [Waste?; special_count] = [none; special_count]
   for other in Special.all {
     if @is_in_the_way(other, special, column) and @units[Int(other)] is some(evicted) {
       begins_at = max(begins_at, evicted.busy_until)
       units[Int(other)] = none
+      waste = @waste_of(other, evicted)
+      need[Int(other)] = waste?.need else @design.load_cycles(other)
+      wasted[Int(other)] = waste
     }
   }
 
@@ -259,9 +283,10 @@ pub fn Strip.load(edit self, special: Special, column: Columns, now: Int) -> Loa
   units[Int(special)] = Unit { column, ready_at, busy_until: begins_at }
   @loader_free_at = ready_at
   @units = units
+  @need = need
   @jobs =
     proof_only(@jobs + [Job { special, column, is_load: true, from: begins_at, until: ready_at }])
   @clock = proof_only(resumes_at)
   lost = replace(edit @lost[Int(special)], 0)
-  Load { special, column, lost, begins_at, resumes_at, ready_at }
+  Load { special, column, lost, begins_at, resumes_at, ready_at, wasted }
 }

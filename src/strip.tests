@@ -66,3 +66,41 @@ test "a load waits for a busy instruction only if it has to evict it" {
     expect strip.load(:reverse, column, 2001).begins_at == begins_at
   }
 }
+
+// Loads an instruction at column 0 as soon as it may, and then runs it this many times.
+fn Strip.take_turn(edit self, special: Special, runs: Int) -> Load {
+  var now = @loader_free_at + 1000
+  while not @may_load(special, now) { now = @run(special, 0, 0, now).resumes_at }
+  load = @load(special, 0, now)
+  for i in 0..runs { _ = @run(special, 0, 0, load.ready_at + i) }
+  load
+}
+
+// Gives interleave a turn, and then evicts it. Its load takes 56 cycles, and each run saves 28.
+fn Strip.judge_interleave(edit self, runs: Int) -> Waste? {
+  _ = @take_turn(:interleave, runs)
+  @take_turn(:reverse, 10).wasted[Int(Special.interleave)]
+}
+
+test "a load is wasted if it saves less than twice its time, and not if it saves just that" {
+  var strip = Strip(small)
+  expect strip.judge_interleave(3) == Waste { saved: 84, need: 112 }
+
+  // What it saved before its latest load doesn't count.
+  expect strip.judge_interleave(3) == Waste { saved: 84, need: 224 }
+  expect strip.judge_interleave(4) is none
+  expect strip.take_turn(:interleave, 0).lost == 56
+}
+
+test "a need doubles up to 256 loads, and must be lost even if there are free columns" {
+  var strip = Strip(small)
+  for loads in [2, 4, 8, 16, 32, 64, 128, 256, 256] {
+    expect strip.judge_interleave(0) == Waste { saved: 0, need: loads * 56 }
+  }
+
+  now = strip.loader_free_at + 1000
+  for _ in 0..511 { _ = strip.run(:interleave, 0, 0, now) }
+  expect not strip.may_load(:interleave, now)
+  _ = strip.run(:interleave, 0, 0, now)
+  expect strip.may_load(:interleave, now)
+}
