@@ -7,9 +7,9 @@ import ./strip { Design }
 
 // A turn makes `passes` passes over its instructions. After each it idles in a loop of two cycles,
 // which goes round `pause` times.
-data Turn { specials: List<Special>, passes: Int, pause: Int = 0 }
+pub data Turn { specials: List<Special>, passes: Int, pause: Int = 0 }
 
-fn in_rounds(rounds: Int, turns: [Turn]) -> Text {
+pub fn in_rounds(rounds: Int, turns: [Turn]) -> Text {
   var source = "set r1, {rounds}\nround:\n"
   for i, turn in turns {
     // The second `set` only takes a cycle.
