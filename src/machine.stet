@@ -81,6 +81,9 @@ spec fn Machine.as_plain(self) -> Plain {
 pub fn Machine.new(take program: List<Instruction>, design: Design) -> Machine {
   claim result.program == program and result.strip.design == design
   claim result.is_faithful() and result.progress.steps == 0 and result.now == 0
+  claim every each: Special {
+    result.strip.need[Int(each)] == each.width * design.column_cycles
+  }
 
   Machine {
     program,
@@ -163,6 +166,7 @@ inline fn Machine.step(edit self, edit events: List<Event>) {
   }
 
   claim changed_by_the_rules(old @strip, @strip, old @now)
+  claim learned_by_the_rules(old self, self)
 
   claim (old events).is_prefix_of(events)
   claim @progress.printed == old @progress.printed + values_in(events[(old events).size..])
@@ -237,6 +241,7 @@ fn Machine.run_special(
 ) {
   claim took_its_time(old self, self, special, d, old @now)
   claim changed_by_the_rules(old @strip, @strip, old @now)
+  claim learned_by_the_rules(old self, self)
 
   // A load is considered before the use and not after it, since it may never be wanted again.
   @policy.note_use(special, @now)
@@ -304,8 +309,10 @@ spec fn changed_by_the_rules(was: Strip, is_now: Strip, now: Int) -> Bool {
         and after.ready_at == before.ready_at
         and after.busy_until >= before.busy_until
 
-      // It arrives only once it has lost the time of a load, and then that load takes its time.
-      (none, some(loaded)) => was.lost[Int(each)] >= each.width * was.design.column_cycles
+      // It arrives only once it has lost its need, and then its load takes its time.
+      (none, some(loaded)) => was.lost[Int(each)]
+          >= was.need[Int(each)]
+          >= each.width * was.design.column_cycles
         and load_began_at(was, each, loaded) >= now
 
       // It leaves only for a new load, which begins once it's neither loading nor busy.
@@ -320,4 +327,16 @@ spec fn changed_by_the_rules(was: Strip, is_now: Strip, now: Int) -> Bool {
 
 spec fn load_began_at(on: Strip, special: Special, unit: strip.Unit) -> Int {
   unit.ready_at - special.width * on.design.column_cycles
+}
+
+// Whether a step changed each need as it should, and credited each circuit with just its own runs.
+spec fn learned_by_the_rules(was: Machine, is_now: Machine) -> Bool {
+  every each: Special {
+    runs = is_now.tallies[Int(each)].hardware_runs - was.tallies[Int(each)].hardware_runs
+    saved_before = was.strip.units[Int(each)]?.saved else 0
+    strip.has_learned(was.strip, is_now.strip, each)
+      and if is_now.strip.units[Int(each)] is some(unit) {
+        unit.saved == saved_before + runs * (each.software_cycles - each.latency)
+      }
+  }
 }

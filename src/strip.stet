@@ -48,6 +48,12 @@ pub type Strip {
   claim every each: Special {
     if @units[Int(each)] is some(unit) { unit.ready_at <= @loader_free_at }
   }
+  // A need is never less than its load's time, nor more than 256 times that.
+  claim every each: Special {
+    each.width * @design.column_cycles
+      <= @need[Int(each)]
+      <= 256 * each.width * @design.column_cycles
+  }
   // No load ever rewrites a column that's at work, and nothing starts on one that's being
   // rewritten.
   claim every later in 0..@jobs.size, earlier in 0..later {
@@ -81,6 +87,8 @@ pub fn Strip.new(design: Design) -> Strip {
   claim every each: Special {
     result.units[Int(each)] is none and result.lost[Int(each)] == 0
   }
+
+  claim every each: Special { result.need[Int(each)] == each.width * design.column_cycles }
 
   var need = [0; special_count]
   for special in Special.all { need[Int(special)] = design.load_cycles(special) }
@@ -129,6 +137,20 @@ pub inline fn Strip.run(edit self, special: Special, a: u32, b: u32, now: Int) -
         0
       }
   }
+
+  // Only a run in hardware saves time, and only for its own circuit. No run changes a need.
+  claim every each: Special {
+    if old @units[Int(each)] is some(earlier) and @units[Int(each)] is some(later) {
+      later.saved - earlier.saved
+        == if each == special and result.in_hardware {
+          each.software_cycles - each.latency
+        } else {
+          0
+        }
+    }
+  }
+
+  claim @need == old @need
 
   // If another circuit overlapped this one, they would both hold the later of their first columns.
   prove every other: Special {
@@ -222,8 +244,8 @@ pub fn Strip.load(edit self, special: Special, column: Columns, now: Int) -> Loa
   proved require @may_load(special, now), column + special.width <= @design.columns
   proved require now >= @clock
 
-  // The time lost has reached the time that this load takes, and can't pay for another.
-  claim old @lost[Int(special)] >= result.ready_at - result.begins_at
+  // The time lost has reached the need, and so this load's time, and can't pay for another.
+  claim old @lost[Int(special)] >= old @need[Int(special)] >= result.ready_at - result.begins_at
   claim every each: Special {
     @lost[Int(each)] == if each == special { 0 } else { old @lost[Int(each)] }
   }
@@ -265,6 +287,21 @@ pub fn Strip.load(edit self, special: Special, column: Columns, now: Int) -> Loa
     }
   }
 
+  // The new circuit has saved nothing yet, and each victim is judged by what it has saved.
+  claim @units[Int(special)] is some(unit) and unit.saved == 0
+  claim every each: Special { has_learned(old self, self, each) }
+
+  // A waste is reported for just the victims whose loads were wasted, with the true figures.
+  claim every each: Special {
+    if old @units[Int(each)] is some(evicted)
+        and @units[Int(each)] is none
+        and evicted.saved < 2 * each.width * @design.column_cycles {
+      result.wasted[Int(each)] == Waste { saved: evicted.saved, need: @need[Int(each)] }
+    } else {
+      result.wasted[Int(each)] is none
+    }
+  }
+
   var begins_at = now, units = @units, need = @need
   var wasted: [Waste?; special_count] = [none; special_count]
   for other in Special.all {
@@ -289,4 +326,16 @@ pub fn Strip.load(edit self, special: Special, column: Columns, now: Int) -> Loa
   @clock = proof_only(resumes_at)
   lost = replace(edit @lost[Int(special)], 0)
   Load { special, column, lost, begins_at, resumes_at, ready_at, wasted }
+}
+
+// Whether an instruction's need has changed as it should. It doubles, up to its limit, if a wasted
+// load was evicted, goes back to the load's time after any other eviction, and otherwise stays.
+pub spec fn has_learned(was: Strip, is_now: Strip, special: Special) -> Bool {
+  cycles = special.width * was.design.column_cycles
+  (before, after) = (was.need[Int(special)], is_now.need[Int(special)])
+  if was.units[Int(special)] is some(evicted) and is_now.units[Int(special)] is none {
+    after == if evicted.saved < 2 * cycles { min(2 * before, 256 * cycles) } else { cycles }
+  } else {
+    after == before
+  }
 }
