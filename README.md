@@ -78,7 +78,8 @@ These hold for every program and every setting of the options.
 - Loaded instructions never overlap, or hang over the strip's edge.
 - An instruction runs in hardware exactly when its whole load has finished.
 - An instruction leaves the strip only when a load evicts it. A load evicts just the instructions that have one of its columns, and only when they're neither loading nor busy. It waits no longer than that. Over a whole run, no column is rewritten while a result is on its way through it, and nothing starts on a column that's being rewritten.
-- There's one load at a time. It begins only once the time lost since the instruction was last on the strip has reached the time that the load takes.
+- There's one load at a time. It begins only once the time lost since the instruction was last on the strip has reached its need, which is never less than the time that the load takes, nor more than 256 times that.
+- A need starts as the load's time, and changes only at an eviction, by the rule above. What a circuit has saved counts just its runs in hardware since its latest load. So in a run with no wasted load, every need stays at its load's time.
 
 **Time**
 - The clock never goes back, for the processor or for the strip.
@@ -92,7 +93,7 @@ The proofs start from decoded instructions, and stop at the values and counts th
 
 ## What's only tested
 A model works out whole runs for itself, keeping the strip a column at a time. It's compared with the machine, and with what the command prints, on drawn programs that have every kind of instruction and each way to end or be cut short. That covers:
-- The history's pictures, evictions, times and order, the summary, and the exit code.
+- The history's pictures, evictions and what they say of a wasted load, times and order, the summary, and the exit code.
 - How long a load stalls the processor, and the counts of stalled cycles, loads and runs.
 - When a load is chosen, where it goes and what it evicts. That's a heuristic, and needn't find the best choice.
 
@@ -100,4 +101,6 @@ Other tests cover:
 - That the special instructions compute what the table says, against versions that go a bit at a time.
 - That the opcodes, widths and times are the ones on this page, and that the ordinary instructions do what it says.
 - That a short steady loop stops causing loads, and gets all of its instructions loaded if they fit together, whatever ran before it.
+- That two instructions whose turns end as their loads do run faster than in software alone, over 100 rounds, and that one whose loads never pay off is soon rarely loaded.
+- That a run with no wasted load prints just what it would without learning, for the demo and one other run.
 - The format, the assembler, the options and the messages.
