@@ -100,7 +100,7 @@ A model works out whole runs for itself, keeping the strip a column at a time. I
 Other tests cover:
 - That the special instructions compute what the table says, against versions that go a bit at a time.
 - That the opcodes, widths and times are the ones on this page, and that the ordinary instructions do what it says.
-- That a short steady loop stops causing loads, and gets all of its instructions loaded if they fit together, whatever ran before it.
+- That a short steady loop stops causing loads, and gets all of its instructions loaded if they fit together, after drawn earlier shifts. Those shifts don't raise a need far.
 - That two instructions whose turns end as their loads do run faster than in software alone, over 100 rounds, and that one whose loads never pay off is soon rarely loaded.
 - That a run with no wasted load prints just what it would without learning, for the demo and one other run.
 - The format, the assembler, the options and the messages.

@@ -101,7 +101,7 @@ fn Policy.choose_by_packing(self, strip: Strip, special: Special) -> Columns? {
 
   Packing { dropped_demand, moving_width, packed_width } = try best
 
-  // One that moves has to lose the cost of a load first, and about as much again while it loads.
+  // One that moves has to lose at least a load's time first, and about that again while it loads.
   // That's paid once, so it's weighed against all the time lost, and not against demand.
   cost = (special.width + 2 * moving_width) * strip.design.column_cycles
   if strip.lost[Int(special)] < cost or not @outweighs(special, dropped_demand) { return none }
