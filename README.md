@@ -23,6 +23,7 @@ The demo is a day at a radio tower. Here's its evening, when `convolve` is moved
 
 | Option of `run` | Default | Meaning |
 |-|-|-|
+| `--source` | off | Read the program as assembly text, and refuse a mistake as `assemble` does |
 | `--columns N` | 8 | The strip's width, up to 64. With 0, everything runs in software |
 | `--column-cycles N` | 500 | The time to load one column, from 1 to a billion |
 | `--stall N` | 25 | The percentage of a load for which the processor is stalled. It runs on during the rest |

@@ -4,7 +4,7 @@ import cli
 import io
 import system
 import ./assembler
-import ./instruction
+import ./instruction { Instruction }
 import ./machine { Event, Machine, State }
 import ./report { History }
 import ./strip { Design }
@@ -14,11 +14,12 @@ const slice_cycles = 1 << 16
 
 // Emulates a processor that loads its special instructions on demand.
 type Command =
-  | run(program: cli.FileOrDash, RunOptions)  // run a program's bytes, and report on the strip
+  | run(program: cli.FileOrDash, RunOptions)  // run a program, and report on the strip
   // turn assembly text into a program's bytes, on standard output
   | assemble(source: cli.FileOrDash)
 
 data RunOptions {
+  source: Bool,  // read the program as assembly text
   columns: strip.Columns = 8,  // the strip's width
   column_cycles: strip.ColumnCycles = 500,  // the cycles that it takes to load one column
   stall: strip.Percent = 25,  // the percentage of a load for which the processor is stalled
@@ -41,19 +42,23 @@ fn write(bytes: [u8]) {
   io.write_stdout(bytes) catch e { fail Failure.write_failed(e) }
 }
 
-fn assemble(file: Path?) {
+fn read_source(file: Path?) -> List<Instruction> {
   source = read(file).into_text() else fail Failure.bad_input("the source isn't UTF-8")
-  program = assembler.assemble(source) catch mistake {
+  assembler.assemble(source) catch mistake {
     fail Failure.bad_input("line {mistake.line_number}: {mistake.problem.message}")
   }
-
-  write(instruction.encode(program))
 }
 
-fn run(file: Path?, options: RunOptions) {
+fn read_encoded(file: Path?) -> List<Instruction> {
   bytes = read(file)
-  program = instruction.decode(bytes) catch damaged { fail Failure.bad_input("{damaged}") }
-  RunOptions { columns, column_cycles, stall, max_cycles } = options
+  instruction.decode(bytes) catch damaged { fail Failure.bad_input("{damaged}") }
+}
+
+fn assemble(file: Path?) { write(instruction.encode(read_source(file))) }
+
+fn run(file: Path?, options: RunOptions) {
+  RunOptions { source, columns, column_cycles, stall, max_cycles } = options
+  program = if source { read_source(file) } else { read_encoded(file) }
   limit = max_cycles else Int.max_value()
 
   var emulated = Machine(program, Design { columns, column_cycles, stall })

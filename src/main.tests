@@ -98,6 +98,26 @@ test "bad input is refused before anything is printed" with scenarios {
   })
 }
 
+test "with --source, a program's text runs as its bytes do" with scenarios {
+  source = "crc r1, r1, 1\n".repeat(5) + "out r1\nhalt"
+  with_program(source, () => {
+    write_file("text", source)
+    expected = run_command("run program --column-cycles 5")
+    expect expected.exit_code == 0 and expected.stdout.contains("crc is ready")
+    expect run_command("run text --source --column-cycles 5") == expected
+    expect run_command("run - --source --column-cycles 5", input: source) == expected
+  })
+}
+
+test "with --source, a mistake is refused as assemble refuses it" with scenarios {
+  with_program("", () => {
+    write_file("binary", [u8(0xff)])
+    expect run_command("run binary --source") == refusal("the source isn't UTF-8")
+    expect run_command("run - --source", input: "out 1\nnop")
+      == refusal("line 2: there's no such instruction")
+  })
+}
+
 test "a reader that goes away ends an endless program with 141" with scenarios {
   with_program("again: out 1\njump again", () => {
     process = start_command("run program")
@@ -135,7 +155,7 @@ fn expect_report(printed: Str, expected: Model) {
 }
 
 // Runs the program's bytes through the command, and expects what the model makes of them.
-fn expect_as_modeled(program: [instruction.Instruction], design: Design, limit: Int?) {
+fn expect_as_modeled(program: [Instruction], design: Design, limit: Int?) {
   write_file("program", instruction.encode(program))
   var command = "run program --columns {design.columns} --column-cycles {design.column_cycles}"
   command.add(" --stall {design.stall}")
