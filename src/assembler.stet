@@ -2,6 +2,7 @@
 //
 //   again: add r1, r1, 0x10  ; a comment
 import ./instruction { Form, Instruction, Opcode, Register, register_count }
+import ./slots { Kind }
 
 pub table Problem     | message: Str {
   bad_label           | "a label is made of letters, digits and _, and can't look like a number or a register"
@@ -11,6 +12,7 @@ pub table Problem     | message: Str {
   bad_register        | "expected a register from r0 to r15"
   bad_number          | "expected a label, or a number that fits in 32 bits"
   unknown_label       | "there's no such label"
+  bad_kind            | "expected a slot's kind, which is a number from 0 to 15"
 }
 
 pub data Mistake { line_number: Int, problem: Problem }
@@ -78,6 +80,10 @@ fn parse_statement(statement: Str, labels: Labels) -> Instruction {
       (parsed.a, parsed.b) = (parse_register(a), parse_register(b))
       parsed.number = parse_number(number, labels)
     }
+    (:kind_operand, [kind, operand]) => {
+      parsed.d = parse_kind(kind)
+      (parsed.b, parsed.number) = parse_operand(operand, labels)
+    }
     else => fail Problem.wrong_field_count
   }
 
@@ -102,16 +108,23 @@ fn parse_register(word: Str) -> Register {
   u8(number)
 }
 
+fn parse_kind(word: Str) -> Kind {
+  number = parse_literal(word) else fail Problem.bad_kind
+  Kind.of(number) else fail Problem.bad_kind
+}
+
 // A negative number stands for its two's complement.
 fn parse_number(word: Str, labels: Labels) -> u32 {
   number = if is_label(word) {
     labels.get(word) else fail Problem.unknown_label
-  } else if word.strip_prefix("0x") is some(digits) {
-    digits.parse_digits(16) else fail Problem.bad_number
   } else {
-    word.to_int() else fail Problem.bad_number
+    parse_literal(word) else fail Problem.bad_number
   }
 
   if not (-(1 << 31) <= number < 1 << 32) { fail Problem.bad_number }
   u32.wrap(number)
+}
+
+fn parse_literal(word: Str) -> Int? {
+  if word.strip_prefix("0x") is some(digits) { digits.parse_digits(16) } else { word.to_int() }
 }

@@ -34,6 +34,7 @@ test "any instruction can be written" (
     :d_operand => ("r{d}, {operand}", Instruction { opcode, d, b, number })
     :d_a_operand => ("r{d}, r{a}, {operand}", Instruction { opcode, d, a, b, number })
     :a_b_number => ("r{a}, r{b}, {number}", Instruction { opcode, a, b, number })
+    :kind_operand => ("{d}, {operand}", Instruction { opcode, d, b, number })
   }
 
   expect assemble("{opcode.mnemonic} {fields}") == [expected]
@@ -69,6 +70,15 @@ test "each mistake in an operand is named" {
 
   expect problem_in("jump unknown") == :unknown_label
   for line in ["out 4294967295", "out -2147483648"] { expect problem_in(line) is none }
+}
+
+test "a slot's kind is a number from 0 to 15, and nothing else" {
+  expect assemble("slot 0xf, 1") == [Instruction { opcode: :slot, d: 15, number: 1 }]
+  for kind in ["16", "-1", "0x10", "256", "4294967296", "r1", "known", ""] {
+    expect problem_in("slot {kind}, 100") == :bad_kind
+  }
+
+  for line in ["slot 1", "done 1"] { expect problem_in(line) == :wrong_field_count }
 }
 
 test "no text makes the assembler panic" (mnemonic: Opcode, rest: Text) {

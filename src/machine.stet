@@ -4,12 +4,13 @@ import ./alu
 import ./instruction { Instruction, register_count }
 import ./plain { Plain }
 import ./policy { Policy }
+import ./slots { Late, Slots, Totals }
 import ./special { Special, special_count }
 import ./strip { Design, Load, Strip }
 
 pub const memory_words = 1 << 16
 
-pub type Event = output(at: Int, value: u32) | load(Load)
+pub type Event = output(at: Int, value: u32) | load(Load) | late(Late)
 
 spec fn values_in(events: [Event]) -> [u32] {
   events.flat_map(event => if event is :output(_, value) { [value] } else { [] })
@@ -38,6 +39,7 @@ pub type Machine {
   quiet_at: Int = 0,
   strip: Strip,
   policy: Policy,
+  slots: Slots = Slots(),
   pub readonly tallies: [Tally; special_count] = [Tally {}; special_count],
   // How long loads have held up the processor.
   pub readonly stalled: Int = 0,
@@ -107,6 +109,23 @@ pub fn Machine.cycles(self) -> Int {
   max(@now, @quiet_at)
 }
 
+// The time that an instruction's fallbacks have lost, including those while it was loading.
+pub fn Machine.cycles_lost(self, special: Special) -> Int {
+  @tallies[Int(special)].software_runs * (special.software_cycles - special.latency)
+}
+
+fn Machine.totals(self) -> Totals {
+  Totals { cycles: @cycles(), lost: Special.all.sum(each => @cycles_lost(each)), stalled: @stalled }
+}
+
+// The slots of a run that goes no further, so that one that's still open ends with the run's time.
+// That one is returned too, if it's late.
+pub fn Machine.final_slots(self) -> (Slots, Late?) {
+  var ended = @slots
+  late = ended.end(@totals())
+  (ended, late)
+}
+
 // Compares two runs of one program to its end, the second of them with no strip.
 pub proof fn strip_changes_only_the_time(ran: Machine, alone: Machine) {
   require ran.is_faithful() and alone.is_faithful()
@@ -154,10 +173,16 @@ inline fn Machine.step(edit self, edit events: List<Event>) {
   // The clock never goes back, and no result that's on its way drops out of the run's time.
   claim @now >= old @now and @quiet_at >= old @quiet_at
 
-  // An instruction waits for the registers that it names, and no longer. Then it takes its time.
+  // An instruction waits for the registers that it names, and no longer, except that `slot` and
+  // `done` wait for every result. Then it takes its time.
   claim if @program.get(old @next) is some(current) {
     Instruction { opcode, d, a, b, .. } = current
-    starts_at = max(max(old @now, old @value_at[d]), max(old @value_at[a], old @value_at[b]))
+    starts_at = if opcode is :slot | :done {
+      max(old @now, old @quiet_at)
+    } else {
+      max(max(old @now, old @value_at[d]), max(old @value_at[a], old @value_at[b]))
+    }
+
     if plain.special_of(opcode) is some(special) {
       took_its_time(old self, self, special, d, starts_at)
     } else {
@@ -203,6 +228,11 @@ inline fn Machine.step(edit self, edit events: List<Event>) {
         @memory[address] = @registers[d]
       }
     }
+    :slot => {
+      @end_slot(edit events)
+      @slots.begin(d, operand, @totals())
+    }
+    :done => @end_slot(edit events)
     :add => @registers[d] = alu.apply(:add, left, operand)
     :sub => @registers[d] = alu.apply(:sub, left, operand)
     :mul => @registers[d] = alu.apply(:mul, left, operand)
@@ -229,6 +259,12 @@ inline fn Machine.step(edit self, edit events: List<Event>) {
   @registers[0] = 0
   @now += 1
   @software_alone += 1
+}
+
+// Waits until every result is out, and ends any open slot.
+fn Machine.end_slot(edit self, edit events: List<Event>) {
+  @now = @cycles()
+  if @slots.end(@totals()) is some(late) { events.push(:late(late)) }
 }
 
 fn Machine.run_special(

@@ -95,6 +95,17 @@ test "a result is waited for only by an instruction that names its register" {
   }
 }
 
+test "slot and done wait for every result, even one that no register gets" {
+  // The second crc starts on the strip at cycle 42, and its result is out at 47.
+  source = "crc r0, r0, 1\ncrc r0, r0, 1\n{each("slot 1, 9", "done")}\nout 0\nhalt"
+  (_, events) = finish(source, Design { columns: 4, column_cycles: 1, stall: 100 })
+  expect events[1..] == [:output(48, 0)]
+}
+
+test "a slot's kind isn't a register" {
+  expect prints("set r1, 7\nslot 1, 100\ndone\nout r1") == [7]
+}
+
 // A shift of the day, which runs these lines this many times.
 fn shift(label: Str, passes: Int, lines: Str) -> Text {
   "set r3, {passes}\n{label}: {lines}\nsub r3, r3, 1\nbne r3, r0, {label}\n"

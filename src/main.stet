@@ -32,7 +32,12 @@ Command is cli.Cli
 RunOptions is cli.Cli
 
 // Each case that's an error holds the message for the user.
-type Failure = fault(Text) | bad_input(Text) | write_failed(io.Error) | out_of_cycles
+type Failure =
+  | fault(Text)
+  | bad_input(Text)
+  | write_failed(io.Error)
+  | out_of_cycles
+  | late_slots(Int)
 
 fn read(file: Path?) -> List<u8> {
   io.reader_or_stdin(file).read_all() catch e { fail Failure.bad_input("{e}") }
@@ -74,10 +79,13 @@ fn run(file: Path?, options: RunOptions) {
   }
 
   // A run lasts until its last result is out, and a load may finish in that time.
-  var last_line = ""
-  history.advance(emulated.cycles(), edit last_line)
-  write("{last_line}\n{report.summary(emulated)}")
+  var last_lines = ""
+  history.advance(emulated.cycles(), edit last_lines)
+  (slots, last_slot) = emulated.final_slots()
+  if last_slot is some(late) { history.add(:late(late), edit last_lines) }
+  write("{last_lines}\n{report.summary(emulated)}")
   check_halted(emulated.state)
+  if slots.late_count() > 0 { fail Failure.late_slots(slots.late_count()) }
 }
 
 fn check_halted(state: State) {
@@ -110,6 +118,7 @@ fn main() -> u8 {
       :write_failed(e) if e.reason is :closed => 141
       :write_failed(e) => report_error(3, "the output is incomplete: {e}")
       :out_of_cycles => report_error(4, "the program hadn't halted by --max-cycles")
+      :late_slots(count) => report_error(5, "{count.with_noun("slot was", "slots were")} late")
     }
   }
 

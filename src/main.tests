@@ -77,6 +77,28 @@ test "a program that halts in its last allowed cycle succeeds" with scenarios {
   })
 }
 
+test "a run that halts with a late slot exits with 5, and says so" with scenarios {
+  (source, exit_code, stderr) = each(
+    ("slot 1, 2\nhalt", 0, ""),
+    ("slot 1, -1\nhalt", 0, ""),
+    ("slot 1, 1\nhalt", 5, "ondemand: 1 slot was late\n"),
+    ("slot 1, 0\nslot 2, 0\nslot 1, 9\nhalt", 5, "ondemand: 2 slots were late\n"),
+  )
+  with_program(source, () => {
+    ended = run_command("run program")
+    expect ended.exit_code == exit_code and ended.stderr == stderr
+  })
+}
+
+test "a slot stays open from one slice to the next" with scenarios {
+  with_program("slot 3, 70000\nagain: jump again", () => {
+    ended = run_command("run program --max-cycles 200001")
+    late = "slot 3 is late (took 200,001, deadline 70,000, lost 0, stalled 0)"
+    expect ended.exit_code == 4
+    expect ended.stdout.lines()[1..3] == ["      200,001  ........  {late}", ""]
+  })
+}
+
 test "assemble prints a program's bytes" with scenarios {
   with_program("", () => {
     expect run_command("assemble -", input: "out 65").stdout.bytes == [2, 0, 0, 0, 65, 0, 0, 0]
@@ -165,7 +187,7 @@ fn expect_as_modeled(program: [Instruction], design: Design, limit: Int?) {
   expected = run_model(program, design, limit else Int.max_value())
   expect_report(ended.stdout, expected)
   expect ended.exit_code == match expected.state {
-    :halted => 0
+    :halted => if expected.ended_slots.any(slot => slot.took > slot.deadline) { 5 } else { 0 }
     :no_instruction(_) | :bad_address(_, _) => 1
     :running => 4
   }
@@ -177,12 +199,13 @@ type Quick = Int where 1 <= it <= 60
 test "a drawn run prints the model's history and summary" (
   seed: u32,
   ending: Ending,
+  has_slots: Bool,
   columns: Narrow,
   column_cycles: Quick,
   stall: strip.Percent,
 ) with scenarios {
   set_time_limit(120s)
-  program = draw_program(seed, ending)
+  program = draw_program(seed, ending, has_slots)
   design = Design { columns, column_cycles, stall }
   with_program("", () => {
     expect_as_modeled(program, design, none)

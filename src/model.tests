@@ -6,6 +6,7 @@ import ./hardware
 import ./instruction { Instruction }
 import ./machine { Event, Machine, State, Tally }
 import ./model_policy { Chooser, owners_of }
+import ./slots { EndedSlot, Late }
 import ./special { Special }
 import ./strip { Design, Load, Waste }
 import ./workload { Ending, draw_program }
@@ -14,6 +15,16 @@ pub data Column { owner: Special? = none, ready_at: Int = 0, busy_until: Int = 0
 
 // A line of the strip's history.
 pub data Line { at: Int, picture: Text, message: Text }
+
+// Each cycle that's lost or stalled is charged to the slot that's open, as it happens.
+pub data Slot {
+  kind: u8,
+  deadline: u32,
+  began_at: Int,
+  took: Int = 0,
+  lost: Int = 0,
+  stalled: Int = 0,
+}
 
 pub data Model {
   design: Design,
@@ -33,6 +44,8 @@ pub data Model {
   tallies: [Tally; 6] = [Tally {}; 6],
   stalled: Int = 0,
   software_alone: Int = 0,
+  open_slot: Slot? = none,
+  ended_slots: List<Slot> = [],
   events: List<Event> = [],
   lines: List<Line> = [],
 }
@@ -52,6 +65,7 @@ pub fn run_model(program: [Instruction], design: Design, limit: Int) -> Model {
     }
   }
 
+  model.end_slot()
   model
 }
 
@@ -75,7 +89,8 @@ fn Model.add_line(edit self, at: Int, message: Str) {
 
 fn Model.step(edit self, current: Instruction) {
   Instruction { opcode, d, a, b, number } = current
-  while [d, a, b].any(register => @value_at[register] > @now) { @now += 1 }
+  awaited: List<u8> = if opcode is :slot { [a, b] } else { [d, a, b] }
+  while awaited.any(register => @value_at[register] > @now) { @now += 1 }
 
   index = @next
   @next += 1
@@ -99,6 +114,11 @@ fn Model.step(edit self, current: Instruction) {
     :load | :store if left +% x > 65_535 => @state = :bad_address(index, left +% x)
     :load => @write(d, @memory.get(left +% x) else 0)
     :store => @memory[left +% x] = @registers[d]
+    :slot => {
+      @end_slot()
+      @open_slot = Slot { kind: d, deadline: x, began_at: @now }
+    }
+    :done => @end_slot()
     :add => @write(d, Int(left) + x)
     :sub => @write(d, Int(left) - x)
     :mul => @write(d, left *% x)
@@ -122,6 +142,20 @@ fn Model.step(edit self, current: Instruction) {
 
   @now += 1
   @software_alone += 1
+}
+
+fn Model.end_slot(edit self) {
+  while @last_result_at > @now { @now += 1 }
+  Slot { kind, deadline, began_at, lost, stalled, .. } = @open_slot else return
+  took = @now - began_at
+  @ended_slots.push(Slot { kind, deadline, began_at, took, lost, stalled })
+  @open_slot = none
+  if took <= deadline { return }
+
+  @events.push(:late(Late { slot: EndedSlot { kind, deadline, took }, at: @now, lost, stalled }))
+  figures = [("took", took), ("deadline", Int(deadline)), ("lost", lost), ("stalled", stalled)]
+  details = figures.map(((name, cycles)) => "{name} {cycles.with_commas()}").join(", ")
+  @add_line(@now, "slot {kind} is late ({details})")
 }
 
 fn Model.write(edit self, register: u8, value: Int) {
@@ -188,6 +222,7 @@ fn Model.consider_load(edit self, special: Special) {
 
   @tallies[Int(special)].loads += 1
   @stalled += stall
+  if edit @open_slot is some(slot) { slot.stalled += stall }
   @now += stall
 }
 
@@ -208,6 +243,7 @@ fn Model.run_special(edit self, special: Special, d: u8) {
       @lost[Int(special)] += special.software_cycles - special.latency
     }
 
+    if edit @open_slot is some(slot) { slot.lost += special.software_cycles - special.latency }
     @tallies[Int(special)].software_runs += 1
     @now += special.software_cycles
   }
@@ -218,6 +254,7 @@ fn Model.run_special(edit self, special: Special, d: u8) {
 fn run_machine(program: List<Instruction>, design: Design, limit: Int) -> (Machine, List<Event>) {
   var ran = Machine(program, design), events = List<Event>()
   ran.run(limit, edit events)
+  if ran.final_slots().1 is some(late) { events.push(:late(late)) }
   (ran, events)
 }
 
@@ -249,12 +286,13 @@ type Quick = Int where 1 <= it <= 60
 test "a run keeps every rule, and takes the model's time" (
   seed: u32,
   ending: Ending,
+  has_slots: Bool,
   columns: Narrow,
   column_cycles: Quick,
   stall: strip.Percent,
 ) {
   set_time_limit(120s)
-  program = draw_program(seed, ending)
+  program = draw_program(seed, ending, has_slots)
   design = Design { columns, column_cycles, stall }
   _ = check(program, design)
   _ = check(program, design, limit: Int(seed) % 10_000)
@@ -265,9 +303,15 @@ test "so do runs that are crowded with evictions" {
   expect List.filled_by(30, seed => check(draw_program(u32(seed)), design)).sum() > 100
 }
 
-test "a drawn program ends as it was meant to" (seed: u32, ending: Ending) {
+test "so do crowded runs that have slots" {
+  design = Design { columns: each(4, 7), column_cycles: each(1, 5), stall: each(0, 25, 100) }
+  programs = List.filled_by(60, seed => draw_program(u32(seed), has_slots: true))
+  expect programs.sum(program => check(program, design)) > 100
+}
+
+test "a drawn program ends as it was meant to" (seed: u32, ending: Ending, has_slots: Bool) {
   design = Design { columns: 0, column_cycles: 1, stall: 0 }
-  state = run_model(draw_program(seed, ending), design, Int.max_value()).state
+  state = run_model(draw_program(seed, ending, has_slots), design, Int.max_value()).state
   match ending {
     :halt => expect state is :halted
     :past_the_end | :wild_jump => expect state is :no_instruction(_)

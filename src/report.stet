@@ -1,6 +1,7 @@
 // The strip's history, written as it happens, and the summary of a run.
 import unicode
 import ./machine { Event, Machine }
+import ./slots { Late }
 import ./special { Special }
 import ./strip { Columns, Load }
 
@@ -31,7 +32,17 @@ pub fn History.add(edit self, event: Event, edit text: Text) {
       reason = "lost {load.lost.with_commas()}, costs {cost.with_commas()}"
       @add_line(load.begins_at, "load {load.special.name} ({reason})", edit text)
     }
+    :late(late) => {
+      @advance(late.at, edit text)
+      @add_line(late.at, describe(late), edit text)
+    }
   }
+}
+
+fn describe(late: Late) -> Text {
+  times = "took {late.slot.took.with_commas()}, deadline {Int(late.slot.deadline).with_commas()}"
+  shares = "lost {late.lost.with_commas()}, stalled {late.stalled.with_commas()}"
+  "slot {late.slot.kind} is late ({times}, {shares})"
 }
 
 // Reports the end of the load that's in progress, if that has come.
@@ -78,8 +89,7 @@ fn instruction_table(ran: Machine) -> Text {
   ]
   for special in Special.all {
     tally = ran.tallies[Int(special)]
-    lost = tally.software_runs * (special.software_cycles - special.latency)
-    counts = [tally.loads, tally.hardware_runs, tally.software_runs, lost]
+    counts = [tally.loads, tally.hardware_runs, tally.software_runs, ran.cycles_lost(special)]
     rows.push(["{Char(special.letter)} {special.name}"] + counts.map(count => count.with_commas()))
   }
 

@@ -6,8 +6,12 @@ import ./instruction { Instruction, Opcode, Register }
 // Each of these ways to end comes after the last loop.
 pub type Ending = halt | past_the_end | wild_jump | bad_load | bad_store
 
-pub fn draw_program(seed: u32, ending: Ending = :halt) -> List<Instruction> {
-  var writer = Writer(seed)
+pub fn draw_program(
+  seed: u32,
+  ending: Ending = :halt,
+  has_slots: Bool = false,
+) -> List<Instruction> {
+  var writer = Writer(seed, has_slots)
   writer.add(Instruction { opcode: :set, d: writer.base, number: writer.base_value })
   for register in copy writer.working {
     writer.add(Instruction { opcode: :set, d: register, number: writer.word() })
@@ -27,14 +31,22 @@ type Writer {
   // This never changes, so that an address or a jump can depend on a register and still be valid.
   base: Register,
   base_value: u32,
+  has_slots: Bool,
   program: List<Instruction> = [],
 }
 
-fn Writer.new(seed: u32) -> Writer {
+fn Writer.new(seed: u32, has_slots: Bool) -> Writer {
   var rng = random.new(seed), names: List<Register> = List.filled_by(15, i => u8(i + 1))
   rng.shuffle(edit names)
   base_value = u32(rng.below(1 << 32))
-  Writer { rng, working: [0] + copy names[2..7], counter: names[0], base: names[1], base_value }
+  Writer {
+    rng,
+    working: [0] + copy names[2..7],
+    counter: names[0],
+    base: names[1],
+    base_value,
+    has_slots,
+  }
 }
 
 fn Writer.add(edit self, added: Instruction) { @program.push(added) }
@@ -47,12 +59,18 @@ fn Writer.any_fields(edit self, opcode: Opcode) -> Instruction {
   Instruction { opcode, d: @register(), a: @register(), b: @register(), number: @word() }
 }
 
+const slot_opcodes: List<Opcode> = [:slot, :done]
+
 // A loop favors a few special instructions, as a phase of the day does.
 fn Writer.add_loop(edit self) {
   specials = Opcode.all.filter(opcode => opcode.byte >= 0x80)
-  ordinary = Opcode.all.filter(opcode => opcode.byte < 0x80 and opcode != :halt)
+  var ordinary = Opcode.all.filter(opcode => opcode.byte < 0x80 and opcode != :halt)
+  has_short_slots = @has_slots and @rng.below(2) == 0
+  if not has_short_slots { ordinary.retain(opcode => not slot_opcodes.has(opcode)) }
   mix = List.filled_by(1 + @rng.below(3), _ => @one_of(specials))
 
+  // Slots inside a loop are short, and one that begins here may last for several loops.
+  if @has_slots { @add_to_body(@one_of(slot_opcodes), @program.size + 1) }
   @add(Instruction { opcode: :set, d: @counter, number: u32(1 + @rng.below(30)) })
   top = @program.size
   end = top + 1 + @rng.below(24)
@@ -81,6 +99,11 @@ fn Writer.add_to_body(edit self, opcode: Opcode, end: Int) {
     }
     :jump | :call => (added.b, added.number) = (@base, target -% @base_value)
     :beq | :bne | :blt | :bge => added.number = target
+    :slot => {
+      // A deadline is often close to its slot's time, and sometimes has its top bit set.
+      deadline = u32(@rng.below([4, 40, 400, 4000, 1 << 32][@rng.below(5)]))
+      (added.b, added.number) = (@base, deadline -% @base_value)
+    }
     else => {}
   }
 
@@ -102,7 +125,9 @@ fn Writer.add_ending(edit self, ending: Ending) {
 }
 
 test "a few programs have every opcode and every register between them" {
-  drawn = List.filled_by(20, seed => draw_program(u32(seed))).flat_map(program => program)
+  drawn = List
+    .filled_by(20, seed => draw_program(u32(seed), has_slots: true))
+    .flat_map(program => program)
   expect Opcode.all.all(opcode => drawn.any(each => each.opcode == opcode))
   for register in 0..16 {
     expect drawn.any(each => each.opcode.byte >= 0x80 and each.b == register)

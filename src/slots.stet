@@ -1,0 +1,66 @@
+// Times a program's slots against their deadlines. It only watches, and never holds a slot up.
+
+pub const kind_count = 16
+
+pub type Kind = u8 where it < kind_count
+
+pub data OpenSlot { kind: Kind, deadline: u32, began_at: Int }
+pub data EndedSlot { kind: Kind, deadline: u32, took: Int }
+
+fn EndedSlot.is_late(self) -> Bool { @took > @deadline }
+
+// The slots of one kind that have ended.
+pub data Record { count: Int = 0, late: Int = 0, worst: Int = 0 }
+
+// The slots so far, by one clock.
+pub type Timesheet {
+  pub readonly open: OpenSlot? = none,
+  pub readonly records: [Record; kind_count] = [Record {}; kind_count],
+}
+
+fn Timesheet.begin(edit self, kind: Kind, deadline: u32, now: Int) {
+  @open = OpenSlot { kind, deadline, began_at: now }
+}
+
+fn Timesheet.end(edit self, now: Int) -> EndedSlot? {
+  OpenSlot { kind, deadline, began_at } = try @open.take()
+  slot = EndedSlot { kind, deadline, took: now - began_at }
+  edit record = @records[kind]
+  record.count += 1
+  if slot.is_late() { record.late += 1 }
+  record.worst = max(record.worst, slot.took)
+  slot
+}
+
+// A run's counts of cycles so far, as its summary would give them.
+pub data Totals { cycles: Int = 0, lost: Int = 0, stalled: Int = 0 }
+
+// A slot that ended at `at`, after its deadline, and its share of the cycles lost and stalled.
+pub data Late { slot: EndedSlot, at: Int, lost: Int, stalled: Int }
+
+pub type Slots {
+  pub readonly with_strip: Timesheet = Timesheet {},
+  // The totals when the latest slot began.
+  before: Totals = Totals {},
+}
+
+pub fn Slots.new() -> Slots { Slots {} }
+
+pub fn Slots.begin(edit self, kind: Kind, deadline: u32, now: Totals) {
+  @with_strip.begin(kind, deadline, now.cycles)
+  @before = now
+}
+
+// Ends any open slot, and returns it if it's late.
+pub fn Slots.end(edit self, now: Totals) -> Late? {
+  slot = try @with_strip.end(now.cycles)
+  if not slot.is_late() { return none }
+  Late {
+    slot,
+    at: now.cycles,
+    lost: now.lost - @before.lost,
+    stalled: now.stalled - @before.stalled,
+  }
+}
+
+pub fn Slots.late_count(self) -> Int { @with_strip.records.sum(record => record.late) }
