@@ -115,7 +115,12 @@ pub fn Machine.cycles_lost(self, special: Special) -> Int {
 }
 
 fn Machine.totals(self) -> Totals {
-  Totals { cycles: @cycles(), lost: Special.all.sum(each => @cycles_lost(each)), stalled: @stalled }
+  Totals {
+    cycles: @cycles(),
+    software_alone: @software_alone,
+    lost: Special.all.sum(each => @cycles_lost(each)),
+    stalled: @stalled,
+  }
 }
 
 // The slots of a run that goes no further, so that one that's still open ends with the run's time.

@@ -165,6 +165,21 @@ fn expect_report(printed: Str, expected: Model) {
     rows.push("{Char(special.letter)} {special.name} {counts.join(" ")}")
   }
 
+  if not expected.ended_slots.is_empty() {
+    rows.append(["", "slot count late worst late alone worst alone"])
+  }
+
+  for kind in 0..16 {
+    ran = expected.ended_slots.filter(slot => slot.kind == kind)
+    worst = ran.map(slot => slot.took).max() else continue
+    worst_alone = ran.map(slot => slot.took_alone).max() else panic("there's a slot")
+    late = ran.count(slot => slot.took > slot.deadline)
+    late_alone = ran.count(slot => slot.took_alone > slot.deadline)
+    rows.push(
+      [kind, ran.size, late, worst, late_alone, worst_alone].map(n => n.with_commas()).join(" ")
+    )
+  }
+
   (alone, taken, stalled) = (expected.software_alone, expected.cycles(), expected.stalled)
   percent = 100.0 * F64(alone - taken) / F64(max(alone, 1))
   rows.append([

@@ -16,12 +16,14 @@ pub data Column { owner: Special? = none, ready_at: Int = 0, busy_until: Int = 0
 // A line of the strip's history.
 pub data Line { at: Int, picture: Text, message: Text }
 
-// Each cycle that's lost or stalled is charged to the slot that's open, as it happens.
+// Each cycle that's lost, stalled or counted for software alone is charged to the slot that's
+// open, as it happens.
 pub data Slot {
   kind: u8,
   deadline: u32,
   began_at: Int,
   took: Int = 0,
+  took_alone: Int = 0,
   lost: Int = 0,
   stalled: Int = 0,
 }
@@ -141,15 +143,20 @@ fn Model.step(edit self, current: Instruction) {
   }
 
   @now += 1
-  @software_alone += 1
+  @count_alone(1)
+}
+
+fn Model.count_alone(edit self, cycles: Int) {
+  @software_alone += cycles
+  if edit @open_slot is some(slot) { slot.took_alone += cycles }
 }
 
 fn Model.end_slot(edit self) {
   while @last_result_at > @now { @now += 1 }
-  Slot { kind, deadline, began_at, lost, stalled, .. } = @open_slot else return
+  slot = @open_slot.take() else return
+  Slot { kind, deadline, began_at, lost, stalled, .. } = slot
   took = @now - began_at
-  @ended_slots.push(Slot { kind, deadline, began_at, took, lost, stalled })
-  @open_slot = none
+  @ended_slots.push(Slot { ..slot, took })
   if took <= deadline { return }
 
   @events.push(:late(Late { slot: EndedSlot { kind, deadline, took }, at: @now, lost, stalled }))
@@ -248,7 +255,7 @@ fn Model.run_special(edit self, special: Special, d: u8) {
     @now += special.software_cycles
   }
 
-  @software_alone += special.software_cycles
+  @count_alone(special.software_cycles)
 }
 
 fn run_machine(program: List<Instruction>, design: Design, limit: Int) -> (Machine, List<Event>) {
@@ -277,6 +284,7 @@ fn check(program: List<Instruction>, design: Design, limit: Int = Int.max_value(
   expect (ran.state, outputs(events)) == (alone.state, outputs(events_alone))
   expect ran.software_alone == alone.cycles()
   expect ran.cycles() <= 2 * alone.cycles()
+  expect ran.final_slots().0.alone.records == alone.final_slots().0.with_strip.records
   ran.tallies.sum(tally => tally.loads)
 }
 

@@ -1,7 +1,7 @@
 // The strip's history, written as it happens, and the summary of a run.
 import unicode
 import ./machine { Event, Machine }
-import ./slots { Late }
+import ./slots { Late, Slots, kind_count }
 import ./special { Special }
 import ./strip { Columns, Load }
 
@@ -80,7 +80,10 @@ fn History.add_line(self, at: Int, message: Str, edit text: Text) {
 pub fn summary(ran: Machine) -> Text {
   proved require ran.is_faithful()
 
-  "{instruction_table(ran)}\n{time_table(ran)}"
+  var text = "{instruction_table(ran)}\n"
+  (ended, _) = ran.final_slots()
+  if slot_table(ended) is some(rows) { text.add("{rows}\n") }
+  text + time_table(ran)
 }
 
 fn instruction_table(ran: Machine) -> Text {
@@ -94,6 +97,19 @@ fn instruction_table(ran: Machine) -> Text {
   }
 
   unicode.format_table(rows, [:left, :right, :right, :right, :right])
+}
+
+// A run that had no slots has no table.
+fn slot_table(ended: Slots) -> Text? {
+  var rows: List<List<Text>> = [["slot", "count", "late", "worst", "late alone", "worst alone"]]
+  for kind in 0..kind_count {
+    (real, alone) = (ended.with_strip.records[kind], ended.alone.records[kind])
+    cells = [kind, real.count, real.late, real.worst, alone.late, alone.worst]
+    if real.count > 0 { rows.push(cells.map(cell => cell.with_commas())) }
+  }
+
+  if rows.size == 1 { return none }
+  unicode.format_table(rows, [:right, :right, :right, :right, :right, :right])
 }
 
 fn time_table(ran: Machine) -> Text {

@@ -55,3 +55,18 @@ test "a load that doesn't pay off is reported as a negative saving" {
 }
 
 expect summary_of("").ends_with("time saved      0  cycles (0.0%)\n")
+
+test "each kind of slot that ran has a row, in order of kind" {
+  // The third interleave stalls for its load, and the fourth is in time only on the strip.
+  source = "slot 12, 100\n"
+    + "interleave r1, r0, 1\n".repeat(3)
+    + "slot 2, 10\ninterleave r1, r0, 1\nslot 12, 100\nhalt"
+  expect summary_of(source).lines()[7..13] == [
+    "",
+    "slot  count  late  worst  late alone  worst alone",
+    "   2      1     0      3           1           31",
+    "  12      2     1    119           0           91",
+    "",
+    "software alone  124  cycles",
+  ]
+}

@@ -33,13 +33,15 @@ fn Timesheet.end(edit self, now: Int) -> EndedSlot? {
 }
 
 // A run's counts of cycles so far, as its summary would give them.
-pub data Totals { cycles: Int = 0, lost: Int = 0, stalled: Int = 0 }
+pub data Totals { cycles: Int = 0, software_alone: Int = 0, lost: Int = 0, stalled: Int = 0 }
 
 // A slot that ended at `at`, after its deadline, and its share of the cycles lost and stalled.
 pub data Late { slot: EndedSlot, at: Int, lost: Int, stalled: Int }
 
 pub type Slots {
   pub readonly with_strip: Timesheet = Timesheet {},
+  // The same slots, as they would have gone with no strip.
+  pub readonly alone: Timesheet = Timesheet {},
   // The totals when the latest slot began.
   before: Totals = Totals {},
 }
@@ -48,11 +50,13 @@ pub fn Slots.new() -> Slots { Slots {} }
 
 pub fn Slots.begin(edit self, kind: Kind, deadline: u32, now: Totals) {
   @with_strip.begin(kind, deadline, now.cycles)
+  @alone.begin(kind, deadline, now.software_alone)
   @before = now
 }
 
 // Ends any open slot, and returns it if it's late.
 pub fn Slots.end(edit self, now: Totals) -> Late? {
+  _ = @alone.end(now.software_alone)
   slot = try @with_strip.end(now.cycles)
   if not slot.is_late() { return none }
   Late {
