@@ -3,6 +3,7 @@
 //   again: add r1, r1, 0x10  ; a comment
 import ./instruction { Form, Instruction, Opcode, Register, register_count }
 import ./slots { Kind }
+import ./special { Special, group_of }
 
 pub table Problem     | message: Str {
   bad_label           | "a label is made of letters, digits and _, and can't look like a number or a register"
@@ -13,6 +14,7 @@ pub table Problem     | message: Str {
   bad_number          | "expected a label, or a number that fits in 32 bits"
   unknown_label       | "there's no such label"
   bad_kind            | "expected a slot's kind, which is a number from 0 to 15"
+  bad_special         | "expected the name of a special instruction"
 }
 
 pub data Mistake { line_number: Int, problem: Problem }
@@ -83,6 +85,9 @@ fn parse_statement(statement: Str, labels: Labels) -> Instruction {
     (:kind_operand, [kind, operand]) => {
       parsed.d = parse_kind(kind)
       (parsed.b, parsed.number) = parse_operand(operand, labels)
+    }
+    (:names, names) => for name in names {
+      parsed.number |= group_of(Special.from_name(name) else fail Problem.bad_special)
     }
     else => fail Problem.wrong_field_count
   }

@@ -20,6 +20,11 @@ test "labels, comments and each kind of operand" {
   ]
 }
 
+fn names_in(number: u32) -> Text {
+  names = ["interleave", "reverse", "distance", "saturate", "convolve", "crc"]
+  [0, 1, 2, 3, 4, 5].filter(bit => (number >> bit) & 1 == 1).map(bit => names[bit]).join(", ")
+}
+
 test "any instruction can be written" (
   opcode: Opcode,
   d: Register,
@@ -35,6 +40,7 @@ test "any instruction can be written" (
     :d_a_operand => ("r{d}, r{a}, {operand}", Instruction { opcode, d, a, b, number })
     :a_b_number => ("r{a}, r{b}, {number}", Instruction { opcode, a, b, number })
     :kind_operand => ("{d}, {operand}", Instruction { opcode, d, b, number })
+    :names => (names_in(number), Instruction { opcode, number: number % 64 })
   }
 
   expect assemble("{opcode.mnemonic} {fields}") == [expected]
@@ -79,6 +85,13 @@ test "a slot's kind is a number from 0 to 15, and nothing else" {
   }
 
   for line in ["slot 1", "done 1"] { expect problem_in(line) == :wrong_field_count }
+}
+
+test "uses takes any special instructions, even twice, and no other name" {
+  expect assemble("uses\nuses crc, interleave, crc").map(each => each.number) == [0, 0x21]
+  for names in ["add", "CRC", "known", "1", "crc,", ",", "crc reverse"] {
+    expect problem_in("uses {names}") == :bad_special
+  }
 }
 
 test "no text makes the assembler panic" (mnemonic: Opcode, rest: Text) {

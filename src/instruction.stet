@@ -6,7 +6,7 @@
 //
 // An instruction's operand is register b plus its number. Register 0 is always zero, so that covers
 // either one alone. A branch compares a with b, and its number is the instruction to go to.
-// `slot` has its kind in place of d.
+// `slot` has its kind in place of d, and the number of `uses` is a set of special instructions.
 must not panic
 
 pub const instruction_size = 8
@@ -15,7 +15,7 @@ pub const register_count = 16
 pub type Register = u8 where it < register_count
 
 // The fields that an opcode uses, in the order that they're written.
-pub type Form = bare | operand | d_operand | d_a_operand | a_b_number | kind_operand
+pub type Form = bare | operand | d_operand | d_a_operand | a_b_number | kind_operand | names
 
 pub table Opcode | byte: u8 | mnemonic: Str | form: Form {
   halt           | 0x01     | "halt"        | :bare
@@ -25,6 +25,7 @@ pub table Opcode | byte: u8 | mnemonic: Str | form: Form {
   store          | 0x05     | "store"       | :d_a_operand
   slot           | 0x06     | "slot"        | :kind_operand
   done           | 0x07     | "done"        | :bare
+  uses           | 0x08     | "uses"        | :names
   add            | 0x10     | "add"         | :d_a_operand
   sub            | 0x11     | "sub"         | :d_a_operand
   mul            | 0x12     | "mul"         | :d_a_operand

@@ -5,7 +5,7 @@ import ./instruction { Instruction, register_count }
 import ./plain { Plain }
 import ./policy { Policy }
 import ./slots { Late, Slots, Totals }
-import ./special { Special, special_count }
+import ./special { Special, all_specials, special_count }
 import ./strip { Design, Load, Strip }
 
 pub const memory_words = 1 << 16
@@ -238,6 +238,7 @@ inline fn Machine.step(edit self, edit events: List<Event>) {
       @slots.begin(d, operand, @totals())
     }
     :done => @end_slot(edit events)
+    :uses => @policy.name(number)
     :add => @registers[d] = alu.apply(:add, left, operand)
     :sub => @registers[d] = alu.apply(:sub, left, operand)
     :mul => @registers[d] = alu.apply(:mul, left, operand)
@@ -266,10 +267,11 @@ inline fn Machine.step(edit self, edit events: List<Event>) {
   @software_alone += 1
 }
 
-// Waits until every result is out, and ends any open slot.
+// Waits until every result is out, ends any open slot, and names every instruction again.
 fn Machine.end_slot(edit self, edit events: List<Event>) {
   @now = @cycles()
   if @slots.end(@totals()) is some(late) { events.push(:late(late)) }
+  @policy.name(all_specials)
 }
 
 fn Machine.run_special(

@@ -121,6 +121,7 @@ fn Model.step(edit self, current: Instruction) {
       @open_slot = Slot { kind: d, deadline: x, began_at: @now }
     }
     :done => @end_slot()
+    :uses => @chooser.left_out = Special.all.filter(each => number / 2.pow(Int(each)) % 2 == 0)
     :add => @write(d, Int(left) + x)
     :sub => @write(d, Int(left) - x)
     :mul => @write(d, left *% x)
@@ -153,6 +154,7 @@ fn Model.count_alone(edit self, cycles: Int) {
 
 fn Model.end_slot(edit self) {
   while @last_result_at > @now { @now += 1 }
+  @chooser.left_out = []
   slot = @open_slot.take() else return
   Slot { kind, deadline, began_at, lost, stalled, .. } = slot
   took = @now - began_at
@@ -201,6 +203,7 @@ fn Model.evict(edit self, victim: Special) -> Waste? {
 fn Model.consider_load(edit self, special: Special) {
   @chooser.note_use(special, @now)
   cost = special.width * @design.column_cycles
+  if @chooser.left_out.has(special) { return }
   if @lost[Int(special)] < @need(special) { return }
   if @columns.any(column => column.owner == special or column.ready_at > @now) { return }
   first = @chooser.choose(@owners(), special, @lost[Int(special)], @now) else return

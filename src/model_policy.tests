@@ -7,6 +7,7 @@ pub type Chooser {
   demand: [Int; 6] = [0; 6],
   halvings: Int = 0,
   refused_at: [Int?; 6] = [none; 6],
+  pub left_out: List<Special> = [],
 }
 
 pub fn Chooser.new(column_cycles: Int) -> Chooser { Chooser { column_cycles } }
@@ -64,7 +65,9 @@ fn Chooser.packings(self, owners: [Special?], special: Special) -> List<(Int, In
   })
 }
 
-fn Chooser.demand_of(self, specials: [Special]) -> Int { specials.sum(each => @demand[Int(each)]) }
+fn Chooser.demand_of(self, specials: [Special]) -> Int {
+  specials.filter(each => not @left_out.has(each)).sum(each => @demand[Int(each)])
+}
 
 // Each column at which an instruction could start.
 fn places(owners: [Special?], special: Special) -> List<Int> {

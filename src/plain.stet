@@ -76,7 +76,7 @@ pub spec fn step(program: [Instruction], was: Plain) -> Plain {
     :bne => if left != right { Plain { ..done, next: number } } else { done }
     :blt => if left < right { Plain { ..done, next: number } } else { done }
     :bge => if left >= right { Plain { ..done, next: number } } else { done }
-    :slot | :done => done
+    :slot | :done | :uses => done
     :interleave | :reverse | :distance | :saturate | :convolve | :crc => done
   }
 }

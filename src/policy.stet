@@ -1,6 +1,6 @@
 // Decides where an instruction should go, and whether it's worth what it would evict. This is only
 // a guess about the future, so none of the strip's rules depends on it.
-import ./special { Special, special_count }
+import ./special { Group, Special, all_specials, group_of, special_count }
 import ./strip { Columns, Design, Strip }
 
 // The past counts for half as much after the time that it takes to load this many columns. That's
@@ -17,11 +17,22 @@ pub type Policy {
   halves_at: Int,
   // When each instruction that was refused a place may ask again.
   retry_at: [Int; special_count] = [0; special_count],
+  // The instructions that the program says it uses. The rest are left out.
+  pub readonly named: Group = all_specials,
 }
 
 pub fn Policy.new(design: Design) -> Policy {
   half_life = max(half_life_columns * design.column_cycles, min_half_life)
   Policy { half_life, halves_at: half_life }
+}
+
+pub fn Policy.name(edit self, named: Group) { @named = named }
+
+fn Policy.is_named(self, special: Special) -> Bool { @named & group_of(special) != 0 }
+
+// The demand that an eviction would cost. One that's left out keeps its own for when it's named.
+fn Policy.demand_at_stake(self, victim: Special) -> Int {
+  if @is_named(victim) { @demand[Int(victim)] } else { 0 }
 }
 
 pub fn Policy.note_use(edit self, special: Special, now: Int) {
@@ -38,7 +49,8 @@ pub fn Policy.note_use(edit self, special: Special, now: Int) {
 pub fn Policy.decide(edit self, strip: Strip, special: Special, now: Int) -> Columns? {
   claim if result is some(column) { column + special.width <= strip.design.columns }
 
-  if now < @retry_at[Int(special)] { return none }
+  // Being left out isn't a refusal, so it starts no wait.
+  if not @is_named(special) or now < @retry_at[Int(special)] { return none }
   choice = @choose_column(strip, special)
   if choice is none { @retry_at[Int(special)] = now + strip.design.column_cycles }
   choice
@@ -70,7 +82,7 @@ fn Policy.price(self, strip: Strip, special: Special, column: Columns) -> (Int, 
   var demand = 0, victims = 0
   for other in Special.all {
     if strip.is_in_the_way(other, special, column) {
-      demand += @demand[Int(other)]
+      demand += @demand_at_stake(other)
       victims += 1
     }
   }
@@ -84,11 +96,11 @@ fn Policy.price(self, strip: Strip, special: Special, column: Columns) -> (Int, 
 fn Policy.choose_by_packing(self, strip: Strip, special: Special) -> Columns? {
   claim if result is some(column) { column + special.width <= strip.design.columns }
 
-  // Only those that it outweighs could be left out, and usually there are none.
+  // Only those that it outweighs could give up their room, and usually there are none.
   var weaker: Group = 0
   for other in Special.all {
     is_loaded = strip.units[Int(other)] is not none
-    if is_loaded and @outweighs(special, @demand[Int(other)]) { weaker |= group_of(other) }
+    if is_loaded and @outweighs(special, @demand_at_stake(other)) { weaker |= group_of(other) }
   }
 
   var best: Packing? = none
@@ -114,11 +126,6 @@ data Packing { dropped_demand: Int, moving_width: Size, packed_width: Size }
 
 Packing is Ordered
 
-// A set of special instructions, with a bit for each.
-type Group = u8
-
-fn group_of(special: Special) -> Group { u8(1) << Int(special) }
-
 fn Policy.packing_of(self, strip: Strip, leaving: Group) -> Packing {
   // `taken` has a bit for each column of the instructions that stay.
   var dropped_demand = 0, taken = u64(0)
@@ -127,7 +134,7 @@ fn Policy.packing_of(self, strip: Strip, leaving: Group) -> Packing {
     if leaving & group_of(other) == 0 {
       taken |= ((u64(1) << other.width) - 1) << unit.column
     } else {
-      dropped_demand += @demand[Int(other)]
+      dropped_demand += @demand_at_stake(other)
     }
   }
 

@@ -23,6 +23,13 @@ pub const special_count = 6
 
 expect Special.all.size == special_count
 
+// A set of special instructions, with a bit for each in the table's order. Other bits mean nothing.
+pub type Group = u32
+
+pub const all_specials: Group = (1 << special_count) - 1
+
+pub fn group_of(special: Special) -> Group { u32(1) << Int(special) }
+
 type Width = Int where 2 <= it <= 4
 type Latency = Int where 2 <= it <= 5
 type RoutineCycles = Int where 15 <= it <= 42

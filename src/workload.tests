@@ -59,7 +59,7 @@ fn Writer.any_fields(edit self, opcode: Opcode) -> Instruction {
   Instruction { opcode, d: @register(), a: @register(), b: @register(), number: @word() }
 }
 
-const slot_opcodes: List<Opcode> = [:slot, :done]
+const slot_opcodes: List<Opcode> = [:slot, :done, :uses]
 
 // A loop favors a few special instructions, as a phase of the day does.
 fn Writer.add_loop(edit self) {
@@ -71,6 +71,13 @@ fn Writer.add_loop(edit self) {
 
   // Slots inside a loop are short, and one that begins here may last for several loops.
   if @has_slots { @add_to_body(@one_of(slot_opcodes), @program.size + 1) }
+  if @has_slots and @rng.below(2) == 0 {
+    // This names just what the loop uses, as a real program would.
+    var named = u32(0)
+    for opcode in mix { named |= u32(1) << (opcode.byte - 0x80) }
+    @add(Instruction { opcode: :uses, number: named })
+  }
+
   @add(Instruction { opcode: :set, d: @counter, number: u32(1 + @rng.below(30)) })
   top = @program.size
   end = top + 1 + @rng.below(24)
