@@ -105,6 +105,31 @@ test "assemble prints a program's bytes" with scenarios {
   })
 }
 
+test "assemble prints the bytes of slot, uses and done" with scenarios {
+  source = "slot 15, r2 + 300\nuses crc, interleave, crc\nuses\ndone\n"
+  expected: List<List<u8>> = [
+    [6, 15, 0, 2, 44, 1, 0, 0],
+    [8, 0, 0, 0, 33, 0, 0, 0],
+    [8, 0, 0, 0, 0, 0, 0, 0],
+    [7, 0, 0, 0, 0, 0, 0, 0],
+  ]
+
+  with_program("", () => {
+    ended = run_command("assemble -", input: source)
+    expect ended.exit_code == 0 and ended.stdout.bytes == expected.join([])
+  })
+}
+
+test "a slot of kind 16 is refused, as text or as bytes" with scenarios {
+  with_program("", () => {
+    expect run_command("run - --source", input: "slot 15, 100\nslot 16, 100\nhalt\n")
+      == refusal("line 2: expected a slot's kind, which is a number from 0 to 15")
+    write_file("binary", [u8(6), 16, 0, 0, 100, 0, 0, 0])
+    expect run_command("run binary")
+      == refusal("the instruction at byte 0 names a register above r15")
+  })
+}
+
 test "bad input is refused before anything is printed" with scenarios {
   with_program("halt", () => {
     write_file("binary", [u8(0xff)])
