@@ -77,6 +77,7 @@ spec fn Machine.as_plain(self) -> Plain {
     state: @state,
     cycles: @software_alone,
     printed: @progress.printed,
+    named: @policy.named,
   }
 }
 
@@ -197,6 +198,7 @@ inline fn Machine.step(edit self, edit events: List<Event>) {
 
   claim changed_by_the_rules(old @strip, @strip, old @now)
   claim learned_by_the_rules(old self, self)
+  claim loaded_only_if_named(old self, self)
 
   claim (old events).is_prefix_of(events)
   claim @progress.printed == old @progress.printed + values_in(events[(old events).size..])
@@ -285,6 +287,7 @@ fn Machine.run_special(
   claim took_its_time(old self, self, special, d, old @now)
   claim changed_by_the_rules(old @strip, @strip, old @now)
   claim learned_by_the_rules(old self, self)
+  claim loaded_only_if_named(old self, self)
 
   // A load is considered before the use and not after it, since it may never be wanted again.
   @policy.note_use(special, @now)
@@ -364,6 +367,15 @@ spec fn changed_by_the_rules(was: Strip, is_now: Strip, now: Int) -> Bool {
           and is_now.units[Int(other)] is some(loaded)
           and load_began_at(was, other, loaded) >= max(evicted.ready_at, evicted.busy_until)
       }
+    }
+  }
+}
+
+// Whether a step began no load for an instruction that the program had left out.
+spec fn loaded_only_if_named(was: Machine, is_now: Machine) -> Bool {
+  every each: Special {
+    if was.as_plain().leaves_out(each) and was.strip.units[Int(each)] is none {
+      is_now.strip.units[Int(each)] is none
     }
   }
 }

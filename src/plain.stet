@@ -12,7 +12,11 @@ pub spec data Plain {
   state: State,
   cycles: Int,
   printed: List<u32>,
+  // The number of the `uses` that holds, or 63 if there's none.
+  named: u32,
 }
+
+pub spec fn Plain.leaves_out(self, special: Special) -> Bool { (@named >> Int(special)) & 1 == 0 }
 
 // The processor after this many steps from the start. Once it has ended, a step changes nothing.
 pub spec fn after(program: [Instruction], steps: Int) -> Plain {
@@ -24,6 +28,7 @@ pub spec fn after(program: [Instruction], steps: Int) -> Plain {
     state: :running,
     cycles: 0,
     printed: [],
+    named: 63,
   }
 }
 
@@ -76,7 +81,8 @@ pub spec fn step(program: [Instruction], was: Plain) -> Plain {
     :bne => if left != right { Plain { ..done, next: number } } else { done }
     :blt => if left < right { Plain { ..done, next: number } } else { done }
     :bge => if left >= right { Plain { ..done, next: number } } else { done }
-    :slot | :done | :uses => done
+    :slot | :done => Plain { ..done, named: 63 }
+    :uses => Plain { ..done, named: number }
     :interleave | :reverse | :distance | :saturate | :convolve | :crc => done
   }
 }

@@ -48,6 +48,7 @@ pub fn Policy.note_use(edit self, special: Special, now: Int) {
 // search isn't cheap, so a refusal stands for the time that one column takes to load.
 pub fn Policy.decide(edit self, strip: Strip, special: Special, now: Int) -> Columns? {
   claim if result is some(column) { column + special.width <= strip.design.columns }
+  claim if result is not none { (@named >> Int(special)) & 1 == 1 }
 
   // Being left out isn't a refusal, so it starts no wait.
   if not @is_named(special) or now < @retry_at[Int(special)] { return none }
