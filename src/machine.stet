@@ -4,6 +4,7 @@ import ./alu
 import ./instruction { Instruction, register_count }
 import ./plain { Plain }
 import ./policy { Policy }
+import ./slot_log { Timed }
 import ./slots { Late, Slots, Totals }
 import ./special { Special, all_specials, special_count }
 import ./strip { Design, Load, Strip }
@@ -14,6 +15,10 @@ pub type Event = output(at: Int, value: u32) | load(Load) | late(Late)
 
 spec fn values_in(events: [Event]) -> [u32] {
   events.flat_map(event => if event is :output(_, value) { [value] } else { [] })
+}
+
+spec fn late_slots_in(events: [Event]) -> [Timed] {
+  events.flat_map(event => if event is :late(late) { [late.slot.timed()] } else { [] })
 }
 
 pub type State =
@@ -50,6 +55,7 @@ pub type Machine {
   claim @registers[0] == 0
   // With no strip, the count for software alone is the clock itself.
   claim if @strip.design.columns == 0 { @now == @software_alone and @quiet_at <= @now }
+  claim if @strip.design.columns == 0 { @slots.with_strip.log() == @slots.alone.log() }
   // The processor's clock is never behind a time that the strip has acted on.
   claim @strip.clock <= @now
   // Apart from the stalls for loads, nothing finishes later than it would in software alone.
@@ -78,6 +84,7 @@ spec fn Machine.as_plain(self) -> Plain {
     cycles: @software_alone,
     printed: @progress.printed,
     named: @policy.named,
+    slots: @slots.alone.log(),
   }
 }
 
@@ -127,6 +134,11 @@ fn Machine.totals(self) -> Totals {
 // The slots of a run that goes no further, so that one that's still open ends with the run's time.
 // That one is returned too, if it's late.
 pub fn Machine.final_slots(self) -> (Slots, Late?) {
+  claim result.0.with_strip.log() == @slots.with_strip.log().after_end(@cycles())
+  claim result.0.alone.log() == @slots.alone.log().after_end(@software_alone)
+  claim result.0.overruns()
+    == @slots.overruns() + if result.1 is some(late) { [late.slot.timed()] } else { [] }
+
   var ended = @slots
   late = ended.end(@totals())
   (ended, late)
@@ -145,6 +157,11 @@ pub proof fn strip_changes_only_the_time(ran: Machine, alone: Machine) {
   claim ran.software_alone == alone.cycles()
   claim ran.cycles() <= 2 * alone.cycles()
 
+  // So are each kind of slot's "late alone" and "worst alone".
+  claim every kind in 0..slots.kind_count {
+    ran.final_slots().0.alone.records[kind] == alone.final_slots().0.with_strip.records[kind]
+  }
+
   plain.stays_ended(ran.program, ran.progress.steps, alone.progress.steps)
   plain.stays_ended(ran.program, alone.progress.steps, ran.progress.steps)
 }
@@ -162,7 +179,12 @@ pub fn Machine.run(edit self, limit: Int, edit events: List<Event>) {
   claim (old events).is_prefix_of(events)
   claim @progress.printed == old @progress.printed + values_in(events[(old events).size..])
 
+  // It adds an event for just the slots that took longer than their deadlines, in order.
+  claim @slots.overruns() == (old @slots).overruns() + late_slots_in(events[(old events).size..])
+
   while @state is :running and @now < limit {
+    invariant @slots.overruns()
+      == (old @slots).overruns() + late_slots_in(events[(old events).size..])
     invariant @progress.printed == old @progress.printed + values_in(events[(old events).size..])
 
     @step(edit events)
@@ -196,11 +218,23 @@ inline fn Machine.step(edit self, edit events: List<Event>) {
     }
   }
 
+  // Only `slot` and `done` end or begin a slot, and they do it once every result is out.
+  claim {
+    (log, at) = ((old @slots).with_strip.log(), max(old @now, old @quiet_at))
+    @slots.with_strip.log() == match @program.get(old @next) {
+      some(Instruction { opcode: :slot, d, b, number, .. }) =>
+        log.after_begin(d, old @registers[b] +% number, at)
+      some(Instruction { opcode: :done, .. }) => log.after_end(at)
+      else => log
+    }
+  }
+
   claim changed_by_the_rules(old @strip, @strip, old @now)
   claim learned_by_the_rules(old self, self)
   claim loaded_only_if_named(old self, self)
 
   claim (old events).is_prefix_of(events)
+  claim @slots.overruns() == (old @slots).overruns() + late_slots_in(events[(old events).size..])
   claim @progress.printed == old @progress.printed + values_in(events[(old events).size..])
 
   index = @next

@@ -3,6 +3,7 @@
 import ./hardware
 import ./instruction { Instruction, Opcode, Register }
 import ./machine { State }
+import ./slot_log { SlotLog }
 import ./special { Special }
 
 pub spec data Plain {
@@ -14,6 +15,7 @@ pub spec data Plain {
   printed: List<u32>,
   // The number of the `uses` that holds, or 63 if there's none.
   named: u32,
+  slots: SlotLog,
 }
 
 pub spec fn Plain.leaves_out(self, special: Special) -> Bool { (@named >> Int(special)) & 1 == 0 }
@@ -29,6 +31,7 @@ pub spec fn after(program: [Instruction], steps: Int) -> Plain {
     cycles: 0,
     printed: [],
     named: 63,
+    slots: SlotLog { open: none, ended: [] },
   }
 }
 
@@ -81,7 +84,8 @@ pub spec fn step(program: [Instruction], was: Plain) -> Plain {
     :bne => if left != right { Plain { ..done, next: number } } else { done }
     :blt => if left < right { Plain { ..done, next: number } } else { done }
     :bge => if left >= right { Plain { ..done, next: number } } else { done }
-    :slot | :done => Plain { ..done, named: 63 }
+    :slot => Plain { ..done, named: 63, slots: was.slots.after_begin(d, x, was.cycles) }
+    :done => Plain { ..done, named: 63, slots: was.slots.after_end(was.cycles) }
     :uses => Plain { ..done, named: number }
     :interleave | :reverse | :distance | :saturate | :convolve | :crc => done
   }

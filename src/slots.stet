@@ -1,4 +1,5 @@
 // Times a program's slots against their deadlines. It only watches, and never holds a slot up.
+import ./slot_log { Begun, SlotLog, Timed, count_of, overruns, worst_of }
 
 pub const kind_count = 16
 
@@ -9,6 +10,10 @@ pub data EndedSlot { kind: Kind, deadline: u32, took: Int }
 
 fn EndedSlot.is_late(self) -> Bool { @took > @deadline }
 
+pub spec fn EndedSlot.timed(self) -> Timed {
+  Timed { kind: @kind, deadline: @deadline, took: @took }
+}
+
 // The slots of one kind that have ended.
 pub data Record { count: Int = 0, late: Int = 0, worst: Int = 0 }
 
@@ -16,6 +21,21 @@ pub data Record { count: Int = 0, late: Int = 0, worst: Int = 0 }
 pub type Timesheet {
   pub readonly open: OpenSlot? = none,
   pub readonly records: [Record; kind_count] = [Record {}; kind_count],
+  ended: ProofOnly<List<Timed>> = proof_only([]),
+}
+  // Each slot that has ended is counted once, under its own kind.
+  claim every kind in 0..kind_count {
+    @records[kind].count == count_of(@ended, kind)
+      and @records[kind].late == count_of(overruns(@ended), kind)
+      and @records[kind].worst == worst_of(@ended, kind)
+  }
+
+pub spec fn Timesheet.log(self) -> SlotLog {
+  some(slot) = @open else return SlotLog { open: none, ended: @ended }
+  SlotLog {
+    open: Begun { kind: slot.kind, deadline: slot.deadline, at: slot.began_at },
+    ended: @ended,
+  }
 }
 
 fn Timesheet.begin(edit self, kind: Kind, deadline: u32, now: Int) {
@@ -23,12 +43,16 @@ fn Timesheet.begin(edit self, kind: Kind, deadline: u32, now: Int) {
 }
 
 fn Timesheet.end(edit self, now: Int) -> EndedSlot? {
+  claim @log() == (old self).log().after_end(now)
+  claim @ended == old @ended + if result is some(slot) { [slot.timed()] } else { [] }
+
   OpenSlot { kind, deadline, began_at } = try @open.take()
   slot = EndedSlot { kind, deadline, took: now - began_at }
   edit record = @records[kind]
   record.count += 1
   if slot.is_late() { record.late += 1 }
   record.worst = max(record.worst, slot.took)
+  @ended = proof_only(@ended + [slot.timed()])
   slot
 }
 
@@ -46,9 +70,14 @@ pub type Slots {
   before: Totals = Totals {},
 }
 
+// The slots so far that took longer than their deadlines, in order.
+pub spec fn Slots.overruns(self) -> [Timed] { overruns(@with_strip.ended) }
+
 pub fn Slots.new() -> Slots { Slots {} }
 
 pub fn Slots.begin(edit self, kind: Kind, deadline: u32, now: Totals) {
+  proved require @with_strip.open is none and @alone.open is none
+
   @with_strip.begin(kind, deadline, now.cycles)
   @alone.begin(kind, deadline, now.software_alone)
   @before = now
@@ -56,6 +85,11 @@ pub fn Slots.begin(edit self, kind: Kind, deadline: u32, now: Totals) {
 
 // Ends any open slot, and returns it if it's late.
 pub fn Slots.end(edit self, now: Totals) -> Late? {
+  claim @with_strip.log() == (old @with_strip).log().after_end(now.cycles)
+  claim @alone.log() == (old @alone).log().after_end(now.software_alone)
+  claim @overruns()
+    == (old self).overruns() + if result is some(late) { [late.slot.timed()] } else { [] }
+
   _ = @alone.end(now.software_alone)
   slot = try @with_strip.end(now.cycles)
   if not slot.is_late() { return none }
