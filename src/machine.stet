@@ -166,6 +166,16 @@ pub proof fn strip_changes_only_the_time(ran: Machine, alone: Machine) {
   plain.stays_ended(ran.program, alone.progress.steps, ran.progress.steps)
 }
 
+// However a run ends, each `slot` that it ran is counted, and only once.
+pub proof fn counts_each_slot(ran: Machine, kind: slots.Kind) {
+  require ran.is_faithful()
+
+  claim ran.final_slots().0.with_strip.records[kind].count
+    == plain.slots_run(ran.program, ran.progress.steps, kind)
+
+  plain.logs_each_slot(ran.program, ran.progress.steps, kind)
+}
+
 // Runs until the program ends or the clock reaches `limit`, and adds what happens to `events`.
 pub fn Machine.run(edit self, limit: Int, edit events: List<Event>) {
   proved require @is_faithful()

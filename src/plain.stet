@@ -3,7 +3,7 @@
 import ./hardware
 import ./instruction { Instruction, Opcode, Register }
 import ./machine { State }
-import ./slot_log { SlotLog }
+import ./slot_log { SlotLog, count_of }
 import ./special { Special }
 
 pub spec data Plain {
@@ -43,6 +43,27 @@ pub proof fn stays_ended(program: [Instruction], steps: Int, later: Int) {
   }
 
   if steps < later { stays_ended(program, steps, later - 1) }
+}
+
+// How many of the first steps ran a `slot` of this kind.
+pub spec fn slots_run(program: [Instruction], steps: Int, kind: Int) -> Int {
+  if steps <= 0 { return 0 }
+  was = after(program, steps - 1)
+  is_one = was.state is :running
+    and program.get(was.next) is some(current)
+    and current.opcode is :slot
+    and current.d == kind
+  slots_run(program, steps - 1, kind) + if is_one { 1 } else { 0 }
+}
+
+pub proof fn logs_each_slot(program: [Instruction], steps: Int, kind: Int) {
+  claim {
+    log = after(program, steps).slots
+    open = if log.open is some(slot) and slot.kind == kind { 1 } else { 0 }
+    count_of(log.ended, kind) + open == slots_run(program, steps, kind)
+  }
+
+  if steps > 0 { logs_each_slot(program, steps - 1, kind) }
 }
 
 pub spec fn step(program: [Instruction], was: Plain) -> Plain {

@@ -69,6 +69,11 @@ pub type Slots {
   // The totals when the latest slot began.
   before: Totals = Totals {},
 }
+  // Both clocks time the same slots.
+  claim @with_strip.open?.kind == @alone.open?.kind
+  claim every kind in 0..kind_count {
+    @with_strip.records[kind].count == @alone.records[kind].count
+  }
 
 // The slots so far that took longer than their deadlines, in order.
 pub spec fn Slots.overruns(self) -> [Timed] { overruns(@with_strip.ended) }
