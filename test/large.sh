@@ -8,6 +8,7 @@ awk 'BEGIN { for (i = 0; i < 1000000; i++) print "at_" i ": crc r1, r1, at_" i; 
 [ "$(wc -c < large.bin)" -eq 8000008 ]
 "$PROGRAM" run large.bin --columns 64 > report
 grep -q '^software alone  38,000,001 ' report
+"$PROGRAM" run large.s --source --columns 64 | cmp - report
 
 # Two instructions take turns on a strip that has room for one, a hundred thousand times. Each
 # turn outlasts the half-life of demand, so each causes a swap.
@@ -29,3 +30,18 @@ END
 [ "$(grep -c '  load ' history)" -eq 200000 ]
 [ "$(grep -c '  evict ' history)" -eq 199999 ]
 grep -q '^software alone  1,680,400,002 ' history
+
+# Two million slots, of which every other one is late.
+status=0
+"$PROGRAM" run - --source > history 2> message <<'END' || status=$?
+        set r3, 1000000
+frame:  slot 0, 1
+        slot 15, 2
+        sub r3, r3, 1
+        bne r3, r0, frame
+        halt
+END
+[ "$status" -eq 5 ]
+[ "$(grep -c ' is late ' history)" -eq 1000000 ]
+grep -qx '   0  1,000,000          0      1           0            1' history
+grep -qx '  15  1,000,000  1,000,000      4   1,000,000            4' history

@@ -13,6 +13,22 @@ diff "$demo/day.txt" with_strip
 reported=$(awk '/^software alone/ { print $3 }' with_strip)
 [ "$reported" = "$(awk '/^with the strip/ { print $4 }' without)" ]
 
+# These are the figures that README.md gives for the frames, with `uses` and without.
+"$PROGRAM" run "$demo/frame.s" --source > frames
+grep -q '^with the strip   2,497,503 ' frames
+grep -v '^ *uses ' "$demo/frame.s" > unnamed.s
+status=0
+"$PROGRAM" run unnamed.s --source > frames 2> message || status=$?
+[ "$status" -eq 5 ]
+grep -qx 'ondemand: 168 slots were late' message
+grep -q '^with the strip   7,521,604 ' frames
+
+# Slots that are too short to repay their loads are slower with `uses`.
+sed 's/r3, 1000/r3, 100/' "$demo/frame.s" | "$PROGRAM" run - --source > frames
+grep -q '^with the strip    936,291 ' frames
+sed 's/r3, 1000/r3, 100/' unnamed.s | "$PROGRAM" run - --source > frames
+grep -q '^with the strip    678,354 ' frames
+
 # A report that can't be written isn't taken for a success.
 if [ -c /dev/full ]; then
   status=0
