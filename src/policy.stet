@@ -51,7 +51,7 @@ pub fn Policy.decide(edit self, strip: Strip, special: Special, now: Int) -> Col
   claim if result is not none { (@named >> Int(special)) & 1 == 1 }
 
   // Being left out isn't a refusal, so it starts no wait.
-  if not @is_named(special) or now < @retry_at[Int(special)] { return none }
+  if now < @retry_at[Int(special)] or not @is_named(special) { return none }
   choice = @choose_column(strip, special)
   if choice is none { @retry_at[Int(special)] = now + strip.design.column_cycles }
   choice
