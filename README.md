@@ -27,9 +27,9 @@ The demo is a day at a radio tower. Here's its evening, when `convolve` is moved
 | `--columns N` | 8 | The strip's width, up to 64. With 0, everything runs in software |
 | `--column-cycles N` | 500 | The time to load one column, from 1 to a billion |
 | `--stall N` | 25 | The percentage of a load for which the processor is stalled. It runs on during the rest |
-| `--max-cycles N` | none | Fetch no instruction once this many cycles have passed. One that's been fetched is finished, after any wait for a register or for its load |
+| `--max-cycles N` | none | Fetch no instruction once this many cycles have passed. One that's been fetched is finished, after any wait for a result or for its load |
 
-A file named `-` is standard input. The exit code is 0 if the program halts, 1 if it faults, 2 for bad input or options, 3 if output was lost, 4 at `--max-cycles`, and 141 if the reader of a pipe has gone.
+A file named `-` is standard input. The exit code is 0 if the program halts with no late slot, 1 if it faults, 2 for bad input or options, 3 if output was lost, 4 at `--max-cycles`, 5 if it halts with a late slot, and 141 if the reader of a pipe has gone.
 
 ## Learning from wasted loads
 A load is considered only once the time lost since its instruction was last on the strip has reached that instruction's **need**, which starts as the load's time. A circuit has **saved** its software time less its latency for each of its runs since its latest load. If it's evicted having saved less than twice that load's time, the load was **wasted**: the need doubles, up to 256 times the load's time, and the history says so.
@@ -42,6 +42,34 @@ This is still a guess, and it has two limits:
 - Turns that are a little longer can still swap at a loss. On 4 columns, 100 rounds of `crc` and then `convolve` make 24 loads with 600 uses in a turn. With 700 they make 200, and take longer than if `convolve` had been left on the strip.
 - After many wasted loads, a real change of workload is followed late. A need doesn't fade with time, so with the default options `crc` may have to lose 512,000 cycles first, even beside free columns.
 
+## Slots with deadlines
+A program can mark out its slots, give each a deadline in cycles, and say which special instructions it will use. This is a frame of demo/frame.s:
+
+    frame:  slot 1, 20000
+            uses convolve, crc
+            ...                     ; send
+            slot 2, 20000
+            uses reverse, distance, saturate
+            ...                     ; listen
+            done
+
+`tmp/main run demo/frame.s --source` runs 100 of them, and its summary has a row for each kind of slot. The last two columns are for software alone.
+
+    slot  count  late   worst  late alone  worst alone
+       1    100     0  12,844         100       82,003
+       2    100     0  12,128         100       62,003
+
+Without the two `uses`, idle circuits keep their columns, the run takes three times as long, and 168 of the 200 slots are late. Each late slot gets a line in the history, with its share of the cycles lost and stalled.
+
+    63,535  SSSDDDRR  slot 2 is late (took 50,691, deadline 20,000, lost 41,205, stalled 1,250)
+
+- `slot` and `done` first wait until every result is out. Then the open slot ends and any new one begins, so a slot's time includes its own `slot` and its last result. One that's still open ends with the run, however that ends.
+- A slot is late if it took longer than its deadline, so exactly the deadline is on time. Nothing idles until a deadline, or is cut short by one.
+- A `uses` holds until the next `uses`, `slot` or `done`, inside a slot or not. At the start, and after `slot` or `done`, all six instructions are named.
+- An instruction that isn't named is **left out**. No load begins for it, and it counts as having no demand when a place is chosen for another. It still runs, in hardware if it's ready there, and stays until a load needs its columns. A load that has begun goes on.
+
+The limit is that `uses` can make a run slower where slots are too short to repay their loads. With 100 passes in each of the demo's slots in place of 1,000, it takes 936,291 cycles with `uses`, and 678,354 without.
+
 ## The processor
 It has 16 registers of 32 bits, of which r0 is always 0, and 65,536 words of memory, addressed by word. All start as zeros. The program is kept apart, and starts at instruction 0. It's a fault to run past its end, or to use an address outside memory.
 
@@ -53,6 +81,9 @@ An instruction is eight bytes: the opcode, the registers d, a and b, and a littl
 | 02 | `out x` | Prints x in the history |
 | 03 | `set d, x` | d = x |
 | 04, 05 | `load d, a, x`, `store d, a, x` | Reads d from the word at a + x, or writes it there |
+| 06 | `slot KIND, x` | Ends any open slot, and begins one with a deadline of x cycles, unsigned. KIND is a number from 0 to 15, in the byte for d |
+| 07 | `done` | Ends any open slot |
+| 08 | `uses crc, convolve` | Names special instructions, or none if it stands alone. Its number has bit 0 for `interleave`, up to bit 5 for `crc`. Other bits are ignored |
 | 10 to 18 | `add d, a, x`, and `sub`, `mul`, `and`, `or`, `xor`, `shl`, `shr`, `sar` | Arithmetic wraps, and a shift's count is modulo 32 |
 | 20, 21 | `jump x`, `call d, x` | Goes to instruction x. `call` puts the next one's index in d |
 | 22 to 25 | `beq a, b, label`, and `bne`, `blt`, `bge` | Branches, comparing without signs |
@@ -80,12 +111,18 @@ These hold for every program and every setting of the options.
 - An instruction runs in hardware exactly when its whole load has finished.
 - An instruction leaves the strip only when a load evicts it. A load evicts just the instructions that have one of its columns, and only when they're neither loading nor busy. It waits no longer than that. Over a whole run, no column is rewritten while a result is on its way through it, and nothing starts on a column that's being rewritten.
 - There's one load at a time. It begins only once the time lost since the instruction was last on the strip has reached its need, which is never less than the time that the load takes, nor more than 256 times that.
+- No load ever begins for an instruction that the program has left out.
 - A need starts as the load's time, and changes only at an eviction, by the rule above. What a circuit has saved counts just its runs in hardware since its latest load. So in a run with no wasted load, every need stays at its load's time.
 
 **Time**
 - The clock never goes back, for the processor or for the strip.
-- An instruction waits for the registers that it names, and is put off further only by its own load. An ordinary one then takes a cycle, and a special one's result comes after its latency, or after its routine. The run's time includes every result.
+- An instruction waits for the registers that it names, or `slot` and `done` for every result, and is put off further only by its own load. An ordinary one then takes a cycle, and a special one's result comes after its latency, or after its routine. The run's time includes every result.
 - For a program that ends, the time counted for software alone is exactly what it takes with `--columns 0`, and with the strip it takes at most twice that. At `--max-cycles`, the count and that bound are for the instructions that have run.
+
+**Slots**
+- A slot begins at its `slot`, and ends at the next `slot` or `done`, once every result is out, or else with the run's time.
+- Every `slot` that runs is counted once, under its kind. A slot is counted as late, and handed to the report as late, exactly when it took longer than its deadline. A kind's worst is the longest that any of its slots took.
+- For a program that ends, "late alone" and "worst alone" are the "late" and "worst" that it has with `--columns 0`.
 
 **Input**
 - No bytes can make the decoder panic.
@@ -95,8 +132,9 @@ The proofs start from decoded instructions, and stop at the values and counts th
 ## What's only tested
 A model works out whole runs for itself, keeping the strip a column at a time. It's compared with the machine, and with what the command prints, on drawn programs that have every kind of instruction and each way to end or be cut short. That covers:
 - The history's pictures, evictions and what they say of a wasted load, times and order, the summary, and the exit code.
+- The line for a late slot, including one that ends with the run, and its shares of the cycles lost and stalled.
 - How long a load stalls the processor, and the counts of stalled cycles, loads and runs.
-- When a load is chosen, where it goes and what it evicts. That's a heuristic, and needn't find the best choice.
+- When a load is chosen, where it goes and what it evicts, including that one that's left out counts as having no demand. That's a heuristic, and needn't find the best choice.
 
 Other tests cover:
 - That the special instructions compute what the table says, against versions that go a bit at a time.
@@ -104,4 +142,5 @@ Other tests cover:
 - That a short steady loop stops causing loads, and gets all of its instructions loaded if they fit together, after drawn earlier shifts. Those shifts don't raise a need far.
 - That two instructions whose turns end as their loads do run faster than in software alone, over 100 rounds, and that one whose loads never pay off is soon rarely loaded.
 - That a run with no wasted load prints just what it would without learning, for the demo and one other run.
+- The figures on this page for the demo's frames.
 - The format, the assembler, the options and the messages.

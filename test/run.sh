@@ -16,6 +16,8 @@ reported=$(awk '/^software alone/ { print $3 }' with_strip)
 # These are the figures that README.md gives for the frames, with `uses` and without.
 "$PROGRAM" run "$demo/frame.s" --source > frames
 grep -q '^with the strip   2,497,503 ' frames
+grep -qx '   1    100     0  12,844         100       82,003' frames
+grep -qx '   2    100     0  12,128         100       62,003' frames
 grep -v '^ *uses ' "$demo/frame.s" > unnamed.s
 status=0
 "$PROGRAM" run unnamed.s --source > frames 2> message || status=$?
