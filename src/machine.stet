@@ -157,7 +157,7 @@ pub proof fn strip_changes_only_the_time(ran: Machine, alone: Machine) {
   claim ran.software_alone == alone.cycles()
   claim ran.cycles() <= 2 * alone.cycles()
 
-  // So are each kind of slot's "late alone" and "worst alone".
+  // Each kind of slot's "late alone" and "worst alone" are what it really has with no strip.
   claim every kind in 0..slots.kind_count {
     ran.final_slots().0.alone.records[kind] == alone.final_slots().0.with_strip.records[kind]
   }
