@@ -15,6 +15,8 @@ None.
 9. No load ever begins for an instruction that's left out by `uses`.
 10. Every slot is counted once, and is reported late exactly when it took longer than its deadline.
 11. For a program that ends, "late alone" and "worst alone" are the "late" and "worst" that it really has with `--columns 0`.
+12. After a `rest` that ends a slot, no instruction starts before that slot's deadline, and the processor never idles beyond it.
+13. Only `rest` idles. So a program with no `rest` prints just what it would if there were no such instruction.
 
 ## Other rules that a user would notice
 - A load stalls the processor for its first `--stall` percent, but its cost is its whole time. That leaves out any wait for a busy victim, which is at most 4 cycles.
@@ -32,9 +34,10 @@ None.
 - In both of those searches, an instruction that `uses` has left out counts as having no demand. Its demand is still kept, and counts again once it's named. A refusal from before a `uses` still stands after it.
 - An instruction that's wider than the strip always runs in software.
 - The time saved is negative if loads didn't pay off. A run's time includes its last result, but not the rest of an unfinished load. The history shows a load as ready if it finishes within that time.
-- After a fault or at `--max-cycles`, the summary is still printed. An instruction that's been fetched is finished, so it can print, or stall for a load, after the limit. The total can pass the limit by a load's whole stall, and a few dozen cycles. There's no summary after Ctrl-C.
+- After a fault or at `--max-cycles`, the summary is still printed. An instruction that's been fetched is finished, so it can print, stall for a load or idle after the limit. The total can pass the limit by a load's whole stall or a whole rest, and a few dozen cycles. There's no summary after Ctrl-C.
 - A slot that's cut short by a fault or by `--max-cycles` is judged by the time that it had taken, on the strip and alone. A late one gets its line, but the exit code stays 1 or 4.
 - A load's stall belongs to the slot in which the load begins, even if the load finishes in a later one.
+- Software alone rests too, until the deadline by its own clock. So the time saved leaves out whatever the strip only turned into idle time. The summary's idle total is for the run with the strip.
 - A program with an unknown opcode, an unknown register or an incomplete instruction is refused before it runs. A slot's kind above 15 is refused as an unknown register, since it's in the byte for d. Fields that an opcode doesn't use are ignored, except that it waits for the registers in them. So `uses` reads only its number, and doesn't add register b.
 - In assembly, a slot's kind may be in decimal or hex, but can't be a label.
 - A line of assembly ends at LF or CR LF. A lone CR is a space, so it doesn't end a comment.
