@@ -36,12 +36,20 @@ fn Policy.demand_at_stake(self, victim: Special) -> Int {
 }
 
 pub fn Policy.note_use(edit self, special: Special, now: Int) {
-  while @halves_at <= now {
-    for edit demand in @demand { demand /= 2 }
-    @halves_at += @half_life
+  if @halves_at <= now { @fade(now) }
+  @demand[Int(special)] += special.software_cycles - special.latency
+}
+
+// Does all the halvings that are due at once, since there may be millions of them.
+fn Policy.fade(edit self, now: Int) {
+  halvings = (now - @halves_at) / @half_life + 1
+
+  // A demand has 63 bits, so nothing is left of it after that many.
+  for edit demand in @demand {
+    demand = if halvings < 63 { demand >> halvings } else { 0 }
   }
 
-  @demand[Int(special)] += special.software_cycles - special.latency
+  @halves_at += halvings * @half_life
 }
 
 // Returns the column at which to load an instruction now, if any. Demand changes slowly and the

@@ -62,6 +62,25 @@ fn after_crcs(take built: Strip, fallbacks: Int) -> Strip {
   built
 }
 
+test "demand halves once for each half-life of a gap" (demand: Size) {
+  var policy = policy_after(strip_with(4, []), []), expected: Int = demand
+  policy.demand[Int(Special.crc)] = demand
+  now = 2000 * each(1, 2, 3, 31, 32, 56, 62, 63, 64, 65, 128) + each(-1, 0, 1)
+  policy.note_use(:reverse, now)
+  for _ in 0..now / 2000 { expected /= 2 }
+  expect policy.demand[Int(Special.crc)] == expected
+  expect policy.halves_at == (now / 2000 + 1) * 2000
+}
+
+test "a very long gap is passed in one go, and halvings keep their times after it" {
+  var policy = policy_after(strip_with(4, []), [(:crc, 100)])
+  later = 2000 << 50
+  policy.note_use(:crc, later + 1999)
+  expect policy.demand[Int(Special.crc)] == 33
+  policy.note_use(:crc, later + 2000)
+  expect policy.demand[Int(Special.crc)] == 16 + 33
+}
+
 test "a favorite is pushed aside only if there's room for both" {
   counts: List<(Special, Int)> = [(:distance, 100), (:crc, 10)]
   roomy = after_crcs(strip_with(7, [(:distance, 2)]), 10)
