@@ -84,7 +84,7 @@ test "a slot's kind is a number from 0 to 15, and nothing else" {
     expect problem_in("slot {kind}, 100") == :bad_kind
   }
 
-  for line in ["slot 1", "done 1"] { expect problem_in(line) == :wrong_field_count }
+  for line in ["slot 1", "done 1", "rest 1"] { expect problem_in(line) == :wrong_field_count }
 }
 
 test "uses takes any special instructions, even twice, and no other name" {

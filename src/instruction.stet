@@ -26,6 +26,7 @@ pub table Opcode | byte: u8 | mnemonic: Str | form: Form {
   slot           | 0x06     | "slot"        | :kind_operand
   done           | 0x07     | "done"        | :bare
   uses           | 0x08     | "uses"        | :names
+  rest           | 0x09     | "rest"        | :bare
   add            | 0x10     | "add"         | :d_a_operand
   sub            | 0x11     | "sub"         | :d_a_operand
   mul            | 0x12     | "mul"         | :d_a_operand

@@ -31,7 +31,7 @@ test "a failure says where the problem is" {
 // Saved programs depend on these, and a round trip wouldn't notice if two were swapped.
 test "each opcode has the byte that README.md gives it" {
   runs: List<(Int, Str)> = [
-    (0x01, "halt out set load store slot done uses"),
+    (0x01, "halt out set load store slot done uses rest"),
     (0x10, "add sub mul and or xor shl shr sar"),
     (0x20, "jump call beq bne blt bge"),
     (0x80, "interleave reverse distance saturate convolve crc"),

@@ -48,6 +48,8 @@ pub type Machine {
   pub readonly tallies: [Tally; special_count] = [Tally {}; special_count],
   // How long loads have held up the processor.
   pub readonly stalled: Int = 0,
+  // How long the processor has waited for deadlines.
+  pub readonly idle: Int = 0,
   // How long the instructions so far would have taken with no strip.
   pub readonly software_alone: Int = 0,
   progress: ProofOnly<Progress> = proof_only(Progress { steps: 0, printed: [] }),
@@ -284,6 +286,7 @@ inline fn Machine.step(edit self, edit events: List<Event>) {
       @slots.begin(d, operand, @totals())
     }
     :done => @end_slot(edit events)
+    :rest => @rest(edit events)
     :uses => @policy.name(number)
     :add => @registers[d] = alu.apply(:add, left, operand)
     :sub => @registers[d] = alu.apply(:sub, left, operand)
@@ -318,6 +321,17 @@ fn Machine.end_slot(edit self, edit events: List<Event>) {
   @now = @cycles()
   if @slots.end(@totals()) is some(late) { events.push(:late(late)) }
   @policy.name(all_specials)
+}
+
+// Ends any open slot, and idles until its deadline, on the strip's clock and for software alone.
+// Its own cycle comes first, but `step` adds that to both clocks.
+fn Machine.rest(edit self, edit events: List<Event>) {
+  idle = @slots.with_strip.time_left(@cycles() + 1)
+  idle_alone = @slots.alone.time_left(@software_alone + 1)
+  @end_slot(edit events)
+  @idle += idle
+  @now += idle
+  @software_alone += idle_alone
 }
 
 fn Machine.run_special(

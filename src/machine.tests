@@ -95,15 +95,38 @@ test "a result is waited for only by an instruction that names its register" {
   }
 }
 
-test "slot and done wait for every result, even one that no register gets" {
+test "slot, done and rest wait for every result, even one that no register gets" {
   // The second crc starts on the strip at cycle 42, and its result is out at 47.
-  source = "crc r0, r0, 1\ncrc r0, r0, 1\n{each("slot 1, 9", "done")}\nout 0\nhalt"
+  source = "crc r0, r0, 1\ncrc r0, r0, 1\n{each("slot 1, 9", "done", "rest")}\nout 0\nhalt"
   (_, events) = finish(source, Design { columns: 4, column_cycles: 1, stall: 100 })
   expect events[1..] == [:output(48, 0)]
 }
 
 test "a slot's kind isn't a register" {
   expect prints("set r1, 7\nslot 1, 100\ndone\nout r1") == [7]
+}
+
+test "the instruction after a rest starts at the slot's deadline" {
+  (machine, events) = finish("set r1, 0\nset r1, 0\nslot 1, 1000\nrest\nout 0\nhalt")
+  expect events == [:output(1002, 0)]
+  expect (machine.idle, machine.software_alone) == (998, 1004)
+}
+
+test "nothing idles once the deadline has come, or with no slot open, or without a rest" {
+  ending = each("slot 2, 2\nrest", "done\nrest", "slot 2, 100\ndone")
+  (machine, events) = finish("slot 1, 100\n{ending}\nout 0\nhalt")
+  expect events == [:output(3, 0)] and machine.idle == 0
+}
+
+test "the wait for a result is part of the slot, and isn't idle" {
+  // The second crc starts on the strip at cycle 43, and its result is out at 48.
+  source = "slot 1, 60\ncrc r0, r0, 1\ncrc r0, r0, 1\nrest\nout 0\nhalt"
+  (machine, events) = finish(source, Design { columns: 4, column_cycles: 1, stall: 100 })
+  expect events[1..] == [:output(60, 0)]
+  expect (machine.idle, machine.final_slots().0.with_strip.records[1].worst) == (11, 48)
+
+  // In software alone the slot is late, so nothing idles there.
+  expect machine.software_alone == 80
 }
 
 // A shift of the day, which runs these lines this many times.

@@ -105,13 +105,14 @@ test "assemble prints a program's bytes" with scenarios {
   })
 }
 
-test "assemble prints the bytes of slot, uses and done" with scenarios {
-  source = "slot 15, r2 + 300\nuses crc, interleave, crc\nuses\ndone\n"
+test "assemble prints the bytes of slot, uses, done and rest" with scenarios {
+  source = "slot 15, r2 + 300\nuses crc, interleave, crc\nuses\ndone\nrest\n"
   expected: List<List<u8>> = [
     [6, 15, 0, 2, 44, 1, 0, 0],
     [8, 0, 0, 0, 33, 0, 0, 0],
     [8, 0, 0, 0, 0, 0, 0, 0],
     [7, 0, 0, 0, 0, 0, 0, 0],
+    [9, 0, 0, 0, 0, 0, 0, 0],
   ]
 
   with_program("", () => {
@@ -207,10 +208,12 @@ fn expect_report(printed: Str, expected: Model) {
 
   (alone, taken, stalled) = (expected.software_alone, expected.cycles(), expected.stalled)
   percent = 100.0 * F64(alone - taken) / F64(max(alone, 1))
+  var held_up = "{stalled.with_commas()} of them stalled by loads"
+  if expected.idle != 0 { held_up.add(" and {expected.idle.with_commas()} idle") }
   rows.append([
     "",
     "software alone {alone.with_commas()} cycles",
-    "with the strip {taken.with_commas()} cycles, {stalled.with_commas()} of them stalled by loads",
+    "with the strip {taken.with_commas()} cycles, {held_up}",
     "time saved {(alone - taken).with_commas()} cycles ({percent.to_fixed(1)}%)",
   ])
   expect summary.lines().map(line => line.words().list().join(" ")) == rows

@@ -45,6 +45,7 @@ pub data Model {
   wasted_in_a_row: [Int; 6] = [0; 6],
   tallies: [Tally; 6] = [Tally {}; 6],
   stalled: Int = 0,
+  idle: Int = 0,
   software_alone: Int = 0,
   open_slot: Slot? = none,
   ended_slots: List<Slot> = [],
@@ -121,6 +122,7 @@ fn Model.step(edit self, current: Instruction) {
       @open_slot = Slot { kind: d, deadline: x, began_at: @now }
     }
     :done => @end_slot()
+    :rest => return @rest()
     :uses => @chooser.left_out = Special.all.filter(each => number / 2.pow(Int(each)) % 2 == 0)
     :add => @write(d, Int(left) + x)
     :sub => @write(d, Int(left) - x)
@@ -165,6 +167,23 @@ fn Model.end_slot(edit self) {
   figures = [("took", took), ("deadline", Int(deadline)), ("lost", lost), ("stalled", stalled)]
   details = figures.map(((name, cycles)) => "{name} {cycles.with_commas()}").join(", ")
   @add_line(@now, "slot {kind} is late ({details})")
+}
+
+// What the slot and the rest's own cycle didn't use of the deadline is spent outside any slot.
+fn Model.rest(edit self) {
+  ends_a_slot = @open_slot is not none
+  @end_slot()
+  @now += 1
+  @count_alone(1)
+  if not ends_a_slot { return }
+
+  slot = @ended_slots.last() else panic("one has just ended")
+  if slot.took < slot.deadline {
+    @idle += slot.deadline - slot.took - 1
+    @now = slot.began_at + slot.deadline
+  }
+
+  if slot.took_alone < slot.deadline { @count_alone(slot.deadline - slot.took_alone - 1) }
 }
 
 fn Model.write(edit self, register: u8, value: Int) {
@@ -278,8 +297,8 @@ fn check(program: List<Instruction>, design: Design, limit: Int = Int.max_value(
   model = run_model(program, design, limit)
   expect events == model.events
   expect (ran.state, ran.tallies) == (model.state, model.tallies)
-  expect (ran.cycles(), ran.stalled, ran.software_alone)
-    == (model.cycles(), model.stalled, model.software_alone)
+  expect (ran.cycles(), ran.stalled, ran.idle, ran.software_alone)
+    == (model.cycles(), model.stalled, model.idle, model.software_alone)
 
   // A run that was cut short is compared with one that has had time for the same instructions.
   limit_alone = if ran.state is :running { ran.software_alone } else { Int.max_value() }

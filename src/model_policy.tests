@@ -15,6 +15,7 @@ pub fn Chooser.new(column_cycles: Int) -> Chooser { Chooser { column_cycles } }
 pub fn Chooser.note_use(edit self, special: Special, now: Int) {
   due = now / max(32 * @column_cycles, 2000)
   for _ in @halvings..due {
+    if @demand.all(demand => demand == 0) { break }
     for edit demand in @demand { demand /= 2 }
   }
 

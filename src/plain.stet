@@ -107,6 +107,12 @@ pub spec fn step(program: [Instruction], was: Plain) -> Plain {
     :bge => if left >= right { Plain { ..done, next: number } } else { done }
     :slot => Plain { ..done, named: 63, slots: was.slots.after_begin(d, x, was.cycles) }
     :done => Plain { ..done, named: 63, slots: was.slots.after_end(was.cycles) }
+    :rest => Plain {
+      ..done,
+      cycles: was.slots.rested_until(done.cycles),
+      named: 63,
+      slots: was.slots.after_end(was.cycles),
+    }
     :uses => Plain { ..done, named: number }
     :interleave | :reverse | :distance | :saturate | :convolve | :crc => done
   }

@@ -115,12 +115,13 @@ fn slot_table(ended: Slots) -> Text? {
 fn time_table(ran: Machine) -> Text {
   saved = ran.software_alone - ran.cycles()
   share = if saved == 0 { 0.0 } else { 100.0 * F64(saved) / F64(ran.software_alone) }
+  idle = if ran.idle > 0 { " and {ran.idle.with_commas()} idle" } else { "" }
   rows: List<List<Text>> = [
     ["software alone", ran.software_alone.with_commas(), "cycles"],
     [
       "with the strip",
       ran.cycles().with_commas(),
-      "cycles, {ran.stalled.with_commas()} of them stalled by loads",
+      "cycles, {ran.stalled.with_commas()} of them stalled by loads{idle}",
     ],
     ["time saved", saved.with_commas(), "cycles ({share.to_fixed(1)}%)"],
   ]

@@ -16,6 +16,11 @@ pub spec fn SlotLog.after_begin(self, kind: Kind, deadline: u32, now: Int) -> Sl
   SlotLog { open: Begun { kind, deadline, at: now }, ended: @after_end(now).ended }
 }
 
+// When the processor goes on, after a `rest` whose own cycle is over at `now`.
+pub spec fn SlotLog.rested_until(self, now: Int) -> Int {
+  if @open is some(slot) and now < slot.at + slot.deadline { slot.at + slot.deadline } else { now }
+}
+
 pub spec fn overruns(ended: [Timed]) -> [Timed] { ended.filter(slot => slot.took > slot.deadline) }
 
 pub spec fn count_of(ended: [Timed], kind: Int) -> Int { ended.count(slot => slot.kind == kind) }

@@ -38,6 +38,13 @@ pub spec fn Timesheet.log(self) -> SlotLog {
   }
 }
 
+// The cycles from now until the open slot's deadline. There are none if that has come, or if no
+// slot is open.
+pub fn Timesheet.time_left(self, now: Int) -> Int {
+  slot = @open else return 0
+  max(slot.began_at + slot.deadline - now, 0)
+}
+
 fn Timesheet.begin(edit self, kind: Kind, deadline: u32, now: Int) {
   @open = OpenSlot { kind, deadline, began_at: now }
 }

@@ -59,7 +59,7 @@ fn Writer.any_fields(edit self, opcode: Opcode) -> Instruction {
   Instruction { opcode, d: @register(), a: @register(), b: @register(), number: @word() }
 }
 
-const slot_opcodes: List<Opcode> = [:slot, :done, :uses]
+const slot_opcodes: List<Opcode> = [:slot, :done, :uses, :rest]
 
 // A loop favors a few special instructions, as a phase of the day does.
 fn Writer.add_loop(edit self) {
