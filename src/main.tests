@@ -131,6 +131,13 @@ test "a slot of kind 16 is refused, as text or as bytes" with scenarios {
   })
 }
 
+test "a rest with an operand is refused" with scenarios {
+  with_program("", () => {
+    expect run_command("run - --source", input: "slot 1, 100\nrest 100\nhalt\n")
+      == refusal("line 2: the instruction has too few or too many operands")
+  })
+}
+
 test "bad input is refused before anything is printed" with scenarios {
   with_program("halt", () => {
     write_file("binary", [u8(0xff)])

@@ -2,7 +2,7 @@
 import server/scenarios { CommandResult, run_command, write_file }
 import ./main
 
-fn expect_report(program: [u8], options: Str, report: Str, exit_code: Int, message: Str = "") {
+pub fn expect_report(program: [u8], options: Str, report: Str, exit_code: Int, message: Str = "") {
   scenarios.run(main.main, autostart: false, () => {
     write_file("program", program)
     stderr = if message.is_empty() { "" } else { "ondemand: {message}\n" }
