@@ -12,6 +12,10 @@ import ./strip { Design }
 // The history is printed after this many cycles, so that a long run's never piles up in memory.
 const slice_cycles = 1 << 16
 
+// Long rests can fill a 64-bit clock in under a minute, so a run stops just short of that. The room
+// that's left is for its last instruction, and for the clock of software alone, which may be ahead.
+const last_cycle = 9_000_000_000_000_000_000
+
 // Emulates a processor that loads its special instructions on demand.
 type Command =
   | run(program: cli.FileOrDash, RunOptions)  // run a program, and report on the strip
@@ -37,6 +41,7 @@ type Failure =
   | bad_input(Text)
   | write_failed(io.Error)
   | out_of_cycles
+  | clock_full
   | late_slots(Int)
 
 fn read(file: Path?) -> List<u8> {
@@ -64,7 +69,7 @@ fn assemble(file: Path?) { write(instruction.encode(read_source(file))) }
 fn run(file: Path?, options: RunOptions) {
   RunOptions { source, columns, column_cycles, stall, max_cycles } = options
   program = if source { read_source(file) } else { read_encoded(file) }
-  limit = max_cycles else Int.max_value()
+  limit = min(max_cycles else last_cycle, last_cycle)
 
   var emulated = Machine(program, Design { columns, column_cycles, stall })
   var history = History(columns), events = List<Event>()
@@ -84,14 +89,15 @@ fn run(file: Path?, options: RunOptions) {
   (slots, last_slot) = emulated.final_slots()
   if last_slot is some(late) { history.add(:late(late), edit last_lines) }
   write("{last_lines}\n{report.summary(emulated)}")
-  check_halted(emulated.state)
+  check_halted(emulated.state, max_cycles)
   if slots.late_count() > 0 { fail Failure.late_slots(slots.late_count()) }
 }
 
-fn check_halted(state: State) {
+fn check_halted(state: State, max_cycles: CycleLimit?) {
   match state {
     :halted => {}
-    :running => fail Failure.out_of_cycles
+    :running if max_cycles is some(limit) and limit <= last_cycle => fail Failure.out_of_cycles
+    :running => fail Failure.clock_full
     :no_instruction(index) =>
       fail Failure.fault("the program reached instruction {index}, which is past its end")
     :bad_address(index, address) =>
@@ -118,6 +124,7 @@ fn main() -> u8 {
       :write_failed(e) if e.reason is :closed => 141
       :write_failed(e) => report_error(3, "the output is incomplete: {e}")
       :out_of_cycles => report_error(4, "the program hadn't halted by --max-cycles")
+      :clock_full => report_error(4, "the program hadn't halted when the clock was full")
       :late_slots(count) => report_error(5, "{count.with_noun("slot was", "slots were")} late")
     }
   }

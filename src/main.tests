@@ -70,6 +70,12 @@ test "an endless program stops at --max-cycles, even after several slices" with 
   })
 }
 
+test "a full clock is blamed on --max-cycles only if that was reached" {
+  expect check_halted(:running, last_cycle) fails :out_of_cycles
+  expect check_halted(:running, last_cycle + 1) fails :clock_full
+  expect check_halted(:running, none) fails :clock_full
+}
+
 test "a program that halts in its last allowed cycle succeeds" with scenarios {
   with_program("out 1\nhalt", () => {
     expect run_command("run program --max-cycles 2").exit_code == 0
