@@ -62,6 +62,10 @@ pub type Machine {
   claim @strip.clock <= @now
   // Apart from the stalls for loads, nothing finishes later than it would in software alone.
   claim max(@now, @quiet_at) <= @software_alone + @stalled
+  // Nor does a slot begin any later than that, so neither does a rest end later.
+  claim if @slots.with_strip.open is some(real) and @slots.alone.open is some(alone) {
+    real.began_at <= alone.began_at + @stalled and real.deadline == alone.deadline
+  }
   claim every at in @value_at { at <= @quiet_at }
   claim every each: Special {
     if @strip.units[Int(each)] is some(unit) { unit.busy_until <= @software_alone + @stalled }
@@ -93,6 +97,7 @@ spec fn Machine.as_plain(self) -> Plain {
 pub fn Machine.new(take program: List<Instruction>, design: Design) -> Machine {
   claim result.program == program and result.strip.design == design
   claim result.is_faithful() and result.progress.steps == 0 and result.now == 0
+  claim result.idle == 0
   claim every each: Special {
     result.strip.need[Int(each)] == each.width * design.column_cycles
   }
@@ -187,6 +192,9 @@ pub fn Machine.run(edit self, limit: Int, edit events: List<Event>) {
   claim @now >= old @now
   claim @program == old @program and @strip.design == old @strip.design
 
+  // A program with no `rest` never idles.
+  claim if @program.all(each => each.opcode is not :rest) { @idle == old @idle }
+
   // The values in the events that it adds are the ones that the program printed, in order.
   claim (old events).is_prefix_of(events)
   claim @progress.printed == old @progress.printed + values_in(events[(old events).size..])
@@ -213,11 +221,11 @@ inline fn Machine.step(edit self, edit events: List<Event>) {
   // The clock never goes back, and no result that's on its way drops out of the run's time.
   claim @now >= old @now and @quiet_at >= old @quiet_at
 
-  // An instruction waits for the registers that it names, and no longer, except that `slot` and
-  // `done` wait for every result. Then it takes its time.
+  // An instruction waits for the registers that it names, and no longer, except that `slot`, `done`
+  // and `rest` wait for every result. Then it takes its time.
   claim if @program.get(old @next) is some(current) {
     Instruction { opcode, d, a, b, .. } = current
-    starts_at = if opcode is :slot | :done {
+    starts_at = if opcode is :slot | :done | :rest {
       max(old @now, old @quiet_at)
     } else {
       max(max(old @now, old @value_at[d]), max(old @value_at[a], old @value_at[b]))
@@ -225,18 +233,40 @@ inline fn Machine.step(edit self, edit events: List<Event>) {
 
     if plain.special_of(opcode) is some(special) {
       took_its_time(old self, self, special, d, starts_at)
+    } else if opcode is :rest {
+      @now == (old @slots).with_strip.log().rested_until(starts_at + 1)
+        and @idle == old @idle + @now - (starts_at + 1)
+        and @value_at == old @value_at
     } else {
       @now == starts_at + 1 and @value_at == old @value_at
     }
   }
 
-  // Only `slot` and `done` end or begin a slot, and they do it once every result is out.
+  // After a `rest` that ends a slot, nothing starts before its deadline, and nothing idles beyond
+  // it. No other step idles at all.
+  claim if @program.get(old @next)?.opcode is some(:rest)
+      and (old @slots).with_strip.open is some(slot) {
+    due_at = slot.began_at + slot.deadline
+    @now >= due_at and (@idle == old @idle or (@idle > old @idle and @now == due_at))
+  } else {
+    @idle == old @idle
+  }
+
+  // A rest loads and evicts nothing, and its cycles are neither lost nor stalled.
+  claim if @program.get(old @next)?.opcode is some(:rest) {
+    @strip.units == old @strip.units
+      and @strip.lost == old @strip.lost
+      and @tallies == old @tallies
+      and @stalled == old @stalled
+  }
+
+  // Only `slot`, `done` and `rest` end or begin a slot, and they do it once every result is out.
   claim {
     (log, at) = ((old @slots).with_strip.log(), max(old @now, old @quiet_at))
     @slots.with_strip.log() == match @program.get(old @next) {
       some(Instruction { opcode: :slot, d, b, number, .. }) =>
         log.after_begin(d, old @registers[b] +% number, at)
-      some(Instruction { opcode: :done, .. }) => log.after_end(at)
+      some(Instruction { opcode: :done | :rest, .. }) => log.after_end(at)
       else => log
     }
   }
