@@ -45,3 +45,16 @@ END
 [ "$(grep -c ' is late ' history)" -eq 1000000 ]
 grep -qx '   0  1,000,000          0      1           0            1' history
 grep -qx '  15  1,000,000  1,000,000      4   1,000,000            4' history
+
+# A million of the longest rests, each with two million halvings of demand before the next crc.
+timeout 60 "$PROGRAM" run - --source --column-cycles 1 > history <<'END'
+        set r3, 1000000
+frame:  rest
+        slot 0, -1
+        crc r1, r1, r3
+        sub r3, r3, 1
+        bne r3, r0, frame
+        rest
+        halt
+END
+grep -q '^with the strip  4,294,967,295,000,003 ' history

@@ -31,6 +31,17 @@ grep -q '^with the strip    936,291 ' frames
 sed 's/r3, 1000/r3, 100/' unnamed.s | "$PROGRAM" run - --source > frames
 grep -q '^with the strip    678,354 ' frames
 
+# These are its figures for frames that keep their pace, and for the same frames with no rests.
+"$PROGRAM" run "$demo/paced.s" --source > frames
+grep -qx 'with the strip  1,200,004  cycles, 15,250 of them stalled by loads and 465,313 idle' frames
+[ "$(grep -c '  load ' frames)" -eq 40 ]
+sed 's/rest$/done/' "$demo/paced.s" | "$PROGRAM" run - --source > frames
+[ "$(grep -c '  load ' frames)" -eq 2 ]
+
+# Each frame begins exactly 40,000 cycles after the last.
+awk '{ print } /slot 1,/ { print "out 0" }' "$demo/paced.s" | "$PROGRAM" run - --source > frames
+[ "$(awk '/out 0x00000000/ { print $1 }' frames | tr -d ,)" = "$(seq -f %.0f 3 40000 1160003)" ]
+
 # A report that can't be written isn't taken for a success.
 if [ -c /dev/full ]; then
   status=0
