@@ -27,9 +27,9 @@ The demo is a day at a radio tower. Here's its evening, when `convolve` is moved
 | `--columns N` | 8 | The strip's width, up to 64. With 0, everything runs in software |
 | `--column-cycles N` | 500 | The time to load one column, from 1 to a billion |
 | `--stall N` | 25 | The percentage of a load for which the processor is stalled. It runs on during the rest |
-| `--max-cycles N` | none | Fetch no instruction once this many cycles have passed. One that's been fetched is finished, after any wait for a result or for its load |
+| `--max-cycles N` | none | Fetch no instruction once this many cycles have passed. One that's been fetched is finished, after any wait for a result or for its load, and with all of its idling if it's a `rest` |
 
-A file named `-` is standard input. The exit code is 0 if the program halts with no late slot, 1 if it faults, 2 for bad input or options, 3 if output was lost, 4 at `--max-cycles`, 5 if it halts with a late slot, and 141 if the reader of a pipe has gone.
+A file named `-` is standard input. The exit code is 0 if the program halts with no late slot, 1 if it faults, 2 for bad input or options, 3 if output was lost, 4 at `--max-cycles` or once rests have filled the clock, at 9 × 10^18 cycles, 5 if it halts with a late slot, and 141 if the reader of a pipe has gone.
 
 ## Learning from wasted loads
 A load is considered only once the time lost since its instruction was last on the strip has reached that instruction's **need**, which starts as the load's time. A circuit has **saved** its software time less its latency for each of its runs since its latest load. If it's evicted having saved less than twice that load's time, the load was **wasted**: the need doubles, up to 256 times the load's time, and the history says so.
@@ -64,11 +64,34 @@ Without the two `uses`, idle circuits keep their columns, the run takes three ti
     63,535  SSSDDDRR  slot 2 is late (took 50,691, deadline 20,000, lost 41,205, stalled 1,250)
 
 - `slot` and `done` first wait until every result is out. Then the open slot ends and any new one begins, so a slot's time includes its own `slot` and its last result. One that's still open ends with the run, however that ends.
-- A slot is late if it took longer than its deadline, so exactly the deadline is on time. Nothing idles until a deadline, or is cut short by one.
-- A `uses` holds until the next `uses`, `slot` or `done`, inside a slot or not. At the start, and after `slot` or `done`, all six instructions are named.
+- A slot is late if it took longer than its deadline, so exactly the deadline is on time. Nothing is cut short by a deadline, and only `rest` idles until one.
+- A `uses` holds until the next `uses`, `slot`, `done` or `rest`, inside a slot or not. At the start, and after `slot`, `done` or `rest`, all six instructions are named.
 - An instruction that isn't named is **left out**. No load begins for it, and it counts as having no demand when a place is chosen for another. It still runs, in hardware if it's ready there, and stays until a load needs its columns. A load that has begun goes on.
 
 The limit is that `uses` can make a run slower where slots are too short to repay their loads. With 100 passes in each of the demo's slots in place of 1,000, it takes 936,291 cycles with `uses`, and 678,354 without.
+
+## Keeping the pace
+On the air, slots come at fixed times. `rest` does all that `done` does, and takes its one cycle. Then the processor idles until that slot's deadline, counted from the slot's beginning. This is a frame of demo/paced.s:
+
+    frame:  rest                    ; ends the last frame's second slot
+            slot 1, 20000
+            ...                     ; send
+            rest
+            slot 2, 20000
+            ...                     ; listen
+            sub r14, r14, 1
+            bne r14, r0, frame
+            rest
+
+Each frame begins exactly 40,000 cycles after the last. An instruction between a `rest` and the next `slot` would put off every later frame, so the loop's own count and branch are inside the second slot.
+
+`tmp/main run demo/paced.s --source` runs 30 frames, which make 40 loads. With `done` in place of each `rest` they make 2, since demand has less time to fade. If the processor idled at all, the summary gives the total.
+
+    with the strip  1,200,004  cycles, 15,250 of them stalled by loads and 465,313 idle
+
+- If the deadline has come by the end of the `rest`'s own cycle, or no slot was open, nothing idles. Later slots don't make up for a late one.
+- Idle cycles count in the run's time, and belong to no slot. They're neither lost nor stalled. A load that has begun goes on meanwhile, and demand halves as ever, but nothing is loaded or evicted.
+- Software alone rests too, by its own clock. So where slots rest and are on time either way, the strip's gain shows in their "worst", and not in the time saved.
 
 ## The processor
 It has 16 registers of 32 bits, of which r0 is always 0, and 65,536 words of memory, addressed by word. All start as zeros. The program is kept apart, and starts at instruction 0. It's a fault to run past its end, or to use an address outside memory.
@@ -84,6 +107,7 @@ An instruction is eight bytes: the opcode, the registers d, a and b, and a littl
 | 06 | `slot KIND, x` | Ends any open slot, and begins one with a deadline of x cycles, unsigned. KIND is a number from 0 to 15, in the byte for d |
 | 07 | `done` | Ends any open slot |
 | 08 | `uses crc, convolve` | Names special instructions, or none if it stands alone. Its number has bit 0 for `interleave`, up to bit 5 for `crc`. Other bits are ignored |
+| 09 | `rest` | Does as `done` does, and then idles until that slot's deadline |
 | 10 to 18 | `add d, a, x`, and `sub`, `mul`, `and`, `or`, `xor`, `shl`, `shr`, `sar` | Arithmetic wraps, and a shift's count is modulo 32 |
 | 20, 21 | `jump x`, `call d, x` | Goes to instruction x. `call` puts the next one's index in d |
 | 22 to 25 | `beq a, b, label`, and `bne`, `blt`, `bge` | Branches, comparing without signs |
@@ -116,13 +140,18 @@ These hold for every program and every setting of the options.
 
 **Time**
 - The clock never goes back, for the processor or for the strip.
-- An instruction waits for the registers that it names, or `slot` and `done` for every result, and is put off further only by its own load. An ordinary one then takes a cycle, and a special one's result comes after its latency, or after its routine. The run's time includes every result.
+- An instruction waits for the registers that it names, or `slot`, `done` and `rest` for every result, and is put off further only by its own load. An ordinary one then takes a cycle, and `rest` any idle time too. A special one's result comes after its latency, or after its routine. The run's time includes every result.
 - For a program that ends, the time counted for software alone is exactly what it takes with `--columns 0`, and with the strip it takes at most twice that. At `--max-cycles`, the count and that bound are for the instructions that have run.
 
 **Slots**
-- A slot begins at its `slot`, and ends at the next `slot` or `done`, once every result is out, or else with the run's time.
+- A slot begins at its `slot`, and ends at the next `slot`, `done` or `rest`, once every result is out, or else with the run's time.
 - Every `slot` that runs is counted once, under its kind. A slot is counted as late, and handed to the report as late, exactly when it took longer than its deadline. A kind's worst is the longest that any of its slots took.
 - For a program that ends, "late alone" and "worst alone" are the "late" and "worst" that it has with `--columns 0`.
+
+**Rests**
+- After a `rest` that ends a slot, no instruction starts before that slot's deadline, and the processor never idles beyond it. The count of idle cycles grows by just the time from the end of the `rest`'s own cycle to the deadline, if there's any.
+- Nothing else idles, so the count stays at 0 in a program with no `rest`.
+- A `rest` loads and evicts nothing, and adds nothing to the cycles lost or stalled.
 
 **Input**
 - No bytes can make the decoder panic.
@@ -131,10 +160,10 @@ The proofs start from decoded instructions, and stop at the values and counts th
 
 ## What's only tested
 A model works out whole runs for itself, keeping the strip a column at a time. It's compared with the machine, and with what the command prints, on drawn programs that have every kind of instruction and each way to end or be cut short. That covers:
-- The history's pictures, evictions and what they say of a wasted load, times and order, the summary, and the exit code.
+- The history's pictures, evictions and what they say of a wasted load, times and order, the summary with its idle total, and the exit code.
 - The line for a late slot, including one that ends with the run, and its shares of the cycles lost and stalled.
 - How long a load stalls the processor, and the counts of stalled cycles, loads and runs.
-- When a load is chosen, where it goes and what it evicts, including that one that's left out counts as having no demand. That's a heuristic, and needn't find the best choice.
+- When a load is chosen, where it goes and what it evicts, including that one that's left out counts as having no demand, and that demand fades during a rest. That's a heuristic, and needn't find the best choice.
 
 Other tests cover:
 - That the special instructions compute what the table says, against versions that go a bit at a time.
@@ -142,5 +171,7 @@ Other tests cover:
 - That a short steady loop stops causing loads, and gets all of its instructions loaded if they fit together, after drawn earlier shifts. Those shifts don't raise a need far.
 - That two instructions whose turns end as their loads do run faster than in software alone, over 100 rounds, and that one whose loads never pay off is soon rarely loaded.
 - That a run with no wasted load prints just what it would without learning, for the demo and one other run.
-- The figures on this page for the demo's frames.
+- The figures on this page for the demos' frames, and that those of demo/paced.s keep their pace.
+- That programs with no `rest` print what they did before there was one, for the demo and the reports that the tests spell out.
+- That a million of the longest rests finish quickly. slow/clock.sh, which is run by hand, checks that a run stops with its summary when the clock is full.
 - The format, the assembler, the options and the messages.
