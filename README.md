@@ -133,36 +133,45 @@ These hold for every program and every setting of the options.
 **The strip**
 - Loaded instructions never overlap, or hang over the strip's edge.
 - An instruction runs in hardware exactly when its whole load has finished.
-- An instruction leaves the strip only when a load evicts it. A load evicts just the instructions that have one of its columns, and only when they're neither loading nor busy. It waits no longer than that. Over a whole run, no column is rewritten while a result is on its way through it, and nothing starts on a column that's being rewritten.
-- There's one load at a time. It begins only once the time lost since the instruction was last on the strip has reached its need, which is never less than the time that the load takes, nor more than 256 times that.
-- No load ever begins for an instruction that the program has left out.
-- A need starts as the load's time, and changes only at an eviction, by the rule above. What a circuit has saved counts just its runs in hardware since its latest load. So in a run with no wasted load, every need stays at its load's time.
+- An instruction leaves the strip only when a load takes one of its columns, and never while it's loading or busy.
+- No column is rewritten while a result is on its way through it, and nothing starts on a column that's being rewritten.
+- There's one load at a time. It begins only once the time lost since the instruction was last on the strip has reached its need. A need is never less than the load's time, nor more than 256 times that.
+- No load ever begins for an instruction that `uses` has left out.
+- Needs, and what each circuit has saved, follow the rule in "Learning from wasted loads". So in a run with no wasted load, every need stays at its load's time.
 
 **Time**
 - The clock never goes back, for the processor or for the strip.
-- An instruction waits for the registers that it names, or `slot`, `done` and `rest` for every result, and is put off further only by its own load. An ordinary one then takes a cycle, and `rest` any idle time too. A special one's result comes after its latency, or after its routine. The run's time includes every result.
-- For a program that ends, the time counted for software alone is exactly what it takes with `--columns 0`, and with the strip it takes at most twice that. At `--max-cycles`, the count and that bound are for the instructions that have run.
+- An instruction waits for the registers that it names, and is put off further only by its own load. But `slot`, `done` and `rest` wait for every result, and so does the end of the run.
+- An ordinary instruction takes one cycle, and `rest` any idle time too. A special one's result comes after its latency, or after its routine.
+- The time counted for software alone is exactly what the same instructions take with `--columns 0`.
+- With the strip, a whole run takes at most twice that time, idle cycles included. One slot can be slowed far more: a load's stall can turn 39 cycles into 539, and make it late.
 
 **Slots**
-- A slot begins at its `slot`, and ends at the next `slot`, `done` or `rest`, once every result is out, or else with the run's time.
-- Every `slot` that runs is counted once, under its kind. A slot is counted as late, and handed to the report as late, exactly when it took longer than its deadline. A kind's worst is the longest that any of its slots took.
+- A slot begins at its `slot`, and ends at the next `slot`, `done` or `rest`, or else with the run.
+- Every `slot` that runs is counted once, under its kind. A slot is counted as late exactly when it took longer than its deadline. A kind's worst is the longest that any of its slots took.
 - For a program that ends, "late alone" and "worst alone" are the "late" and "worst" that it has with `--columns 0`.
 
 **Rests**
-- After a `rest` that ends a slot, no instruction starts before that slot's deadline, and the processor never idles beyond it. The count of idle cycles grows by just the time from the end of the `rest`'s own cycle to the deadline, if there's any.
+- After a `rest` that ends a slot, no instruction starts before that slot's deadline, and the processor never idles beyond it.
+- The cycles counted as idle are just those between the end of the `rest`'s own cycle and that deadline.
 - Nothing else idles, so the count stays at 0 in a program with no `rest`.
 - A `rest` loads and evicts nothing, and adds nothing to the cycles lost or stalled.
 
 **Input**
-- No bytes can make the decoder panic.
+- Decoding a program's bytes never panics, whatever they are.
 
-The proofs start from decoded instructions, and stop at the values and counts that the processor hands to the report. They take the table of special instructions, and what each circuit computes, as given. They don't say that anything is ever loaded. Outside the decoder they don't rule out a panic: indexes, and overflow of the counts, are checked at run time.
+**Where the proofs stop**
+- A wait for a busy circuit, or for every result, is proved to be long enough, but its exact length is only tested. So is the length of a load's stall. These waits count toward a run's time, and can make a slot late.
+- The proofs are about the emulated processor. What's printed is only tested, including that the history shows every load and eviction, and the summary's counts of loads, runs and cycles lost or stalled.
+- No proof says that anything is ever loaded.
+- The proofs start from decoded instructions, so they leave out the assembler and the options. They take the table of special instructions, and what each circuit computes, as given.
+- Outside the decoder they don't rule out a panic. Indexes, and overflow of the counts, are checked at run time.
 
 ## What's only tested
 A model works out whole runs for itself, keeping the strip a column at a time. It's compared with the machine, and with what the command prints, on drawn programs that have every kind of instruction and each way to end or be cut short. That covers:
 - The history's pictures, evictions and what they say of a wasted load, times and order, the summary with its idle total, and the exit code.
 - The line for a late slot, including one that ends with the run, and its shares of the cycles lost and stalled.
-- How long a load stalls the processor, and the counts of stalled cycles, loads and runs.
+- How long each wait lasts, including a load's stall, and the counts of stalled cycles, loads and runs.
 - When a load is chosen, where it goes and what it evicts, including that one that's left out counts as having no demand, and that demand fades during a rest. That's a heuristic, and needn't find the best choice.
 
 Other tests cover:
