@@ -47,3 +47,50 @@ Each of these follows README.md or NOTES.md, so none is counted as a bug. The mo
 4. **Should a slot that's cut short count as on time?** `slot 1, 1000` and then an endless loop, with `--max-cycles 500`, shows one slot and none late. Only the exit code of 4 and its message say that the run was unfinished.
 5. **Should Ctrl-C print the summary?** It prints none, so a long run's totals are lost.
 6. **Are the limits of the guesses still acceptable?** They're as README.md says. Turns of 700 uses on 4 columns make 200 loads and take 4,255,222 cycles, against 3,014,810 with `convolve` left on the strip. After turns of 600, `crc` loses 512,028 cycles before it's loaded. With 100 passes a slot, demo/frame.s is 38% slower with `uses`.
+
+## 2027-01-09, at 3e3706e: no bug found
+This looked where the review above didn't.
+
+### What was tried
+- The 24 given cases, and 3,000 drawn programs with no `rest` against a build from before `rest`. The half with no slots also ran against a build from before slots. Every output and exit code was the same.
+- Each special and arithmetic instruction on 5,256 pairs of operands, with a strip and without, against separate definitions. `crc` gives CRC-24A's standard check value, 0xcde703.
+- 6,000 steady loops on 4 to 18 columns, of which 3,453 don't fit. All stopped loading, and none left out an instruction that had room.
+- 2,000 programs whose instructions fit together and take turns, after drawn earlier work. None was slower than software alone, but 21 kept swapping (question 8).
+- Signals while running, reading and blocked on output; stopping and resuming; non-blocking pipes, a named pipe and a terminal; and a source changed during its run.
+- Odd, repeated and misspelled options, numbers past 64 bits, and a saving and a loss on a clock past 2^53.
+- Speed and memory: 22 million instructions on a crowded strip took at most 0.3 s, and 50 million lines of history took under 4 s and 75 MB.
+
+### For the owner to decide
+These also follow README.md or NOTES.md, and the most harmful is first. Questions 1 to 6 are still open.
+
+7. **Should the strip make a short slot late in every frame, when software alone never is?** With `--columns 4`, this program has 99 of its 100 short slots late, and exits with 5. With `--columns 0`, none is late.
+
+           set r14, 100
+       f:  rest
+           slot 1, 400
+           crc r2, r2, r14
+           rest
+           slot 2, 300000
+           set r3, 1000
+       a:  crc r2, r2, r3
+           sub r3, r3, 1
+           bne r3, r0, a
+           set r3, 1000
+       b:  convolve r4, r3, 1
+           sub r3, r3, 1
+           bne r3, r0, b
+           set r3, 100
+       c:  crc r2, r2, r3
+           sub r3, r3, 1
+           bne r3, r0, c
+           sub r14, r14, 1
+           bne r14, r0, f
+           rest
+           halt
+
+   Each frame's one `crc` in slot 1 begins a load, whose stall of 500 cycles is longer than the slot's whole deadline. README.md says that a stall can make a slot late, but not that it can do so forever. No load here is wasted, so learning never stops it. More slack makes it worse: with 100,000 as slot 2's deadline, no slot is late. A bare `uses` after `slot 1` also leaves none late, and README.md doesn't suggest that.
+8. **Question 1's endless swapping needs neither `uses` nor `rest`.** Ordinary work between the uses is enough. Take that program without its `slot` and `uses` lines, with 300 passes in a turn, and call a 200-cycle delay loop after each `convolve` and `crc`. It makes 201 loads and saves 10.1%. Without the first four lines, it makes 2 and saves 15.9%. The worst of the drawn programs that kept swapping was 11% slower than from an empty strip.
+9. **Should the assembler warn of lines that are allowed, but almost surely slips?** Each of these passes without a word:
+   - With each `uses` just before its `slot`, it has no effect, and demo/frame.s has 178 late slots in place of none.
+   - With `done` before each `rest`, nothing idles. demo/paced.s then runs in 611,175 cycles in place of 1,200,004, and exits with 0.
+   - `slot 1, -5` has a deadline of 4,294,967,291, and its `rest` idles until then. A deadline of `r1 + -101` wraps in the same way when r1 is 100.
