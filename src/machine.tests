@@ -224,3 +224,31 @@ test "whatever earlier shifts left, a short loop stops causing loads, even if it
   machine.run(250_000, edit events)
   expect events == []
 }
+
+// What lets one turn's instruction outweigh that of the turn before.
+type Handover = uses | rest | other_work
+
+fn turn_of(special: Special, handover: Handover) -> Text {
+  (label, use) = ("turn_of_{special.name}", uses_of([special]))
+  match handover {
+    :uses => "uses {special.name}\n{shift(label, 200, use)}"
+    :rest => "slot 1, 40000\n{shift(label, 200, use)}rest\n"
+    :other_work => shift(label, 200, "set r1, 0\n".repeat(100) + use)
+  }
+}
+
+// This too holds any policy to using the room there is, however it chooses a place.
+test "whatever earlier shifts left, two that take turns stay on the strip if they fit together" (
+  seed: u32,
+  handover: Handover,
+  column_cycles: Quick,
+  stall: strip.Percent,
+) {
+  set_time_limit(120s)
+  var rng = random.new(seed)
+  [one, other, ..] = shuffled_specials(edit rng) else panic("there are six")
+  columns = one.width + other.width + rng.below(5)
+  turns = turn_of(one, handover) + turn_of(other, handover)
+  source = "{earlier_shifts(edit rng)}again:\n{turns}jump again"
+  expect left_in_software(source, Design { columns, column_cycles, stall }, 400_000) == []
+}

@@ -9,6 +9,7 @@ import ./model_policy { Chooser, owners_of }
 import ./slots { EndedSlot, Late }
 import ./special { Special }
 import ./strip { Design, Load, Waste }
+import ./turns { draw_turns }
 import ./workload { Ending, draw_program }
 
 pub data Column { owner: Special? = none, ready_at: Int = 0, busy_until: Int = 0 }
@@ -231,6 +232,7 @@ fn Model.consider_load(edit self, special: Special) {
   var wasted: [Waste?; 6] = [none; 6]
   for victim in owners_of(@owners(), special, first) { wasted[Int(victim)] = @evict(victim) }
 
+  @chooser.note_load(special)
   @runs_before_load[Int(special)] = @tallies[Int(special)].hardware_runs
   @columns[first..first + special.width].fill(Column { owner: special, ready_at: @now + cost })
   lost = replace(edit @lost[Int(special)], 0)
@@ -337,6 +339,18 @@ test "so do crowded runs that have slots" {
   design = Design { columns: each(4, 7), column_cycles: each(1, 5), stall: each(0, 25, 100) }
   programs = List.filled_by(60, seed => draw_program(u32(seed), has_slots: true))
   expect programs.sum(program => check(program, design)) > 100
+}
+
+type Crowded = Int where 5 <= it <= 14
+
+test "so do many turns, whose loads often have places that tie" (
+  seed: u32,
+  columns: Crowded,
+  column_cycles: Quick,
+  stall: strip.Percent,
+) {
+  set_time_limit(120s)
+  _ = check(draw_turns(seed), Design { columns, column_cycles, stall })
 }
 
 test "a drawn program ends as it was meant to" (seed: u32, ending: Ending, has_slots: Bool) {

@@ -7,6 +7,9 @@ pub type Chooser {
   demand: [Int; 6] = [0; 6],
   halvings: Int = 0,
   refused_at: [Int?; 6] = [none; 6],
+  // For each instruction that has ever been loaded, those that have been used since its latest
+  // load.
+  used_since_load: Map<Special, Set<Special>> = Map(),
   pub left_out: List<Special> = [],
 }
 
@@ -21,6 +24,13 @@ pub fn Chooser.note_use(edit self, special: Special, now: Int) {
 
   @halvings = due
   @demand[Int(special)] += special.software_cycles - special.latency
+  for _, edit used in @used_since_load { used.add(special) }
+}
+
+pub fn Chooser.note_load(edit self, special: Special) { @used_since_load[special] = Set() }
+
+fn Chooser.is_stale(self, loaded: Special, to: Special) -> Bool {
+  @used_since_load.get(to) is some(used) and not used.has(loaded)
 }
 
 pub fn Chooser.choose(
@@ -33,10 +43,11 @@ pub fn Chooser.choose(
   if @refused_at[Int(special)] is some(at) and now - at < @column_cycles { return none }
   offers = places(owners, special).map(first => {
     victims = owners_of(owners, special, first)
-    (@demand_of(victims), victims.size, first)
+    not_stale = victims.count(victim => not @is_stale(victim, to: special))
+    (@demand_of(victims), not victims.is_empty(), not_stale, first)
   })
 
-  if offers.min() is some((price, _, first)) and 2 * @demand[Int(special)] > 3 * price {
+  if offers.min() is some((price, _, _, first)) and 2 * @demand[Int(special)] > 3 * price {
     return first
   }
 
