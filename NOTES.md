@@ -29,8 +29,8 @@
 - There's one load at a time. One that has to evict a busy instruction waits for its last result, and so does the processor. That wait isn't counted as a stall.
 - Fallbacks while an instruction is loading appear in the summary's "cycles lost", but don't count toward its next load.
 - An instruction's demand is the time that its circuit has saved lately, or would have. It halves in the time that 32 columns take to load, or in 2,000 cycles if that's longer.
-- A load goes where it evicts the least demand, then the fewest instructions, and then leftmost. It needs more than 1.5 times the demand that it evicts. A refusal stands for one column's load time.
-- Failing that, it looks for room as if the strip were packed from the left, dropping the instructions in least demand, and then moving the fewest columns. It needs more than 1.5 times the demand that's dropped, and must have lost its own load's time plus twice that of the instructions to be moved. It goes where the packed part ends, and any that it evicts come back by the same rules, once they've lost their need.
+- A load goes where it evicts the least demand. Among such places it takes one that evicts nothing, or else the fewest instructions that aren't stale to it, and then the leftmost. It needs more than 1.5 times the demand that it evicts. A refusal stands for one column's load time.
+- Failing that, it looks for room as if the strip were packed from the left, dropping the instructions in least demand, stale or not, and then moving the fewest columns. It needs more than 1.5 times the demand that's dropped, and must have lost its own load's time plus twice that of the instructions to be moved. It goes where the packed part ends, and any that it evicts come back by the same rules, once they've lost their need.
 - In both of those searches, an instruction that `uses` has left out counts as having no demand. Its demand is still kept, and counts again once it's named. A refusal from before a `uses` still stands after it.
 - An instruction that's wider than the strip always runs in software.
 - The time saved is negative if loads didn't pay off. A run's time includes its last result, but not the rest of an unfinished load. The history shows a load as ready if it finishes within that time.

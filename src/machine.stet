@@ -386,6 +386,7 @@ fn Machine.run_special(
     // It only waited for a result that software would have had by now.
     prove load.begins_at <= @software_alone + @stalled
 
+    @policy.note_load(special, load.begins_at)
     events.push(:load(load))
     tally.loads += 1
     @stalled += load.resumes_at - load.begins_at

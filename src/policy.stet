@@ -17,6 +17,9 @@ pub type Policy {
   halves_at: Int,
   // When each instruction that was refused a place may ask again.
   retry_at: [Int; special_count] = [0; special_count],
+  // When each instruction was last used, and when its latest load began.
+  used_at: [Int; special_count] = [0; special_count],
+  loaded_at: [Int?; special_count] = [none; special_count],
   // The instructions that the program says it uses. The rest are left out.
   pub readonly named: Group = all_specials,
 }
@@ -38,6 +41,16 @@ fn Policy.demand_at_stake(self, victim: Special) -> Int {
 pub fn Policy.note_use(edit self, special: Special, now: Int) {
   if @halves_at <= now { @fade(now) }
   @demand[Int(special)] += special.software_cycles - special.latency
+  @used_at[Int(special)] = now
+}
+
+pub fn Policy.note_load(edit self, special: Special, begins_at: Int) {
+  @loaded_at[Int(special)] = begins_at
+}
+
+// Whether `victim` has gone unused ever since the latest load of `to` began.
+fn Policy.is_stale(self, victim: Special, to: Special) -> Bool {
+  @loaded_at[Int(to)] is some(began_at) and @used_at[Int(victim)] < began_at
 }
 
 // Does all the halvings that are due at once, since there may be millions of them.
@@ -77,8 +90,7 @@ fn Policy.choose_column(self, strip: Strip, special: Special) -> Columns? {
     if price < least { (best, least) = (column, price) }
   }
 
-  (displaced_demand, _) = least
-  if @outweighs(special, displaced_demand) { best } else { @choose_by_packing(strip, special) }
+  if @outweighs(special, least.demand) { best } else { @choose_by_packing(strip, special) }
 }
 
 // Without a margin, two instructions in equal demand would keep evicting each other.
@@ -86,17 +98,24 @@ fn Policy.outweighs(self, special: Special, displaced_demand: Int) -> Bool {
   2 * @demand[Int(special)] > 3 * displaced_demand
 }
 
-// What a load at this column would cost the instructions that it evicts, and their number.
-fn Policy.price(self, strip: Strip, special: Special, column: Columns) -> (Int, Int) {
-  var demand = 0, victims = 0
+// What a load would cost the instructions that it evicts. Less is better, in the order of the
+// fields. Stale victims aren't counted, or else two that take turns could keep evicting each other
+// to spare one that's never used again.
+data Price { demand: Int = 0, evicts: Bool = false, victims_not_stale: Int = 0 }
+
+Price is Ordered
+
+fn Policy.price(self, strip: Strip, special: Special, column: Columns) -> Price {
+  var price = Price {}
   for other in Special.all {
     if strip.is_in_the_way(other, special, column) {
-      demand += @demand_at_stake(other)
-      victims += 1
+      price.demand += @demand_at_stake(other)
+      price.evicts = true
+      if not @is_stale(other, to: special) { price.victims_not_stale += 1 }
     }
   }
 
-  (demand, victims)
+  price
 }
 
 // A favorite in the middle of the strip mustn't keep out an instruction that would fit beside it.
