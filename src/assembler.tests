@@ -20,6 +20,10 @@ test "labels, comments and each kind of operand" {
   ]
 }
 
+test "a first comment doesn't hide a source whose lines end in CR" {
+  expect assemble("; start\rhalt\r") == [Instruction { opcode: :halt }]
+}
+
 fn names_in(number: u32) -> Text {
   names = ["interleave", "reverse", "distance", "saturate", "convolve", "crc"]
   [0, 1, 2, 3, 4, 5].filter(bit => (number >> bit) & 1 == 1).map(bit => names[bit]).join(", ")

@@ -179,6 +179,40 @@ test "with --source, a mistake is refused as assemble refuses it" with scenarios
   })
 }
 
+test "a lone CR ends a comment" with scenarios {
+  expected = """
+            cycle  strip     event
+                0  ........  out 0x00000001
+                1  ........  out 0x00000002
+
+    instruction   loads  in hardware  in software  cycles lost
+    I interleave      0            0            0            0
+    R reverse         0            0            0            0
+    D distance        0            0            0            0
+    S saturate        0            0            0            0
+    V convolve        0            0            0            0
+    C crc             0            0            0            0
+
+    software alone  3  cycles
+    with the strip  3  cycles, 0 of them stalled by loads
+    time saved      0  cycles (0.0%)
+    """
+  with_program("", () => {
+    expect run_command("run - --source", input: "out 1 ; c\rout 2\nhalt\n")
+      == CommandResult { stdout: "{expected}\n" }
+  })
+}
+
+test "LF, CR LF and CR each count once in a mistake's line number" with scenarios {
+  command = each("assemble -", "run - --source")
+  with_program("", () => {
+    expect run_command(command, input: "; start\r\nout 1\rout 2 ; c\r\r\nnope\rhalt\r")
+      == refusal("line 5: there's no such instruction")
+    expect run_command(command, input: "\n\r\r\n\nnope")
+      == refusal("line 5: there's no such instruction")
+  })
+}
+
 test "a reader that goes away ends an endless program with 141" with scenarios {
   with_program("again: out 1\njump again", () => {
     process = start_command("run program")
