@@ -103,3 +103,55 @@ test "no text makes the assembler panic" (mnemonic: Opcode, rest: Text) {
     _ = assemble(source) catch _ { [] }
   }
 }
+
+table LineEnd | text: Str {
+  lf          | "\n"
+  cr_lf       | "\r\n"
+  cr          | "\r"
+}
+
+type Statement = blank | out(u32) | nonsense
+data Line { has_label: Bool, statement: Statement, comment: Text?, end: LineEnd }
+
+// Writes the lines as a source, and expects each of their instructions, or else the first mistake.
+fn expect_each_line_read(lines: [Line]) {
+  var source = "", line_number = 0
+  var program = List<Instruction>(), mistakes = List<Mistake>()
+  for i, line in lines {
+    var text = if line.has_label { "label_{i}:" } else { "" }
+    match line.statement {
+      :blank => {}
+      :out(number) => {
+        text.add("out {number}")
+        program.push(Instruction { opcode: :out, number })
+      }
+      :nonsense => {
+        text.add("nope")
+        mistakes.push(Mistake { line_number: line_number + 1, problem: :unknown_instruction })
+      }
+    }
+
+    if line.comment is some(comment) { text.add(";" + comment.replace("\r", "").replace("\n", "")) }
+    text.add(line.end.text)
+
+    // An LF straight after a CR only finishes the line before.
+    if not (source.ends_with("\r") and text == "\n") { line_number += 1 }
+    source.add(text)
+  }
+
+  assembled = assemble(source) catch mistake {
+    expect mistakes.first() == mistake
+    return
+  }
+
+  expect mistakes == [] and assembled == program
+}
+
+test "every line is read and counted once, however each one ends" (lines: List<Line>) {
+  for drawn in [lines, lines.filter(line => line.statement is not :nonsense)] {
+    expect_each_line_read(drawn)
+    for end in LineEnd.all {
+      expect_each_line_read(drawn.map(line => Line { ..line, end }))
+    }
+  }
+}
