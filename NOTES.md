@@ -41,4 +41,3 @@
 - Software alone rests too, until the deadline by its own clock. So the time saved leaves out whatever the strip only turned into idle time. The summary's idle total is for the run with the strip.
 - A program with an unknown opcode, an unknown register or an incomplete instruction is refused before it runs. A slot's kind above 15 is refused as an unknown register, since it's in the byte for d. Fields that an opcode doesn't use are ignored, except that it waits for the registers in them. So `uses` reads only its number, and doesn't add register b.
 - In assembly, a slot's kind may be in decimal or hex, but can't be a label.
-- A line of assembly ends at LF or CR LF. A lone CR is a space, so it doesn't end a comment.

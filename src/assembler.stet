@@ -24,7 +24,7 @@ type Labels = Map<Text, Int>
 
 pub fn assemble(source: Str) -> List<Instruction> fails Mistake {
   var labels: Labels = Map(), statements = List<(Int, Str)>()
-  for index, line in source.lines() {
+  for index, line in lines_of(source) {
     (code, _) = line.cut(';')
     (before, after) = code.cut(':')
     if after is not none {
@@ -40,6 +40,16 @@ pub fn assemble(source: Str) -> List<Instruction> fails Mistake {
   statements.map(((line_number, statement)) => {
     parse_statement(statement, labels) catch problem { fail Mistake { line_number, problem } }
   })
+}
+
+// A line ends at LF, CR LF or a lone CR, and `lines` only knows the first two.
+fn lines_of(source: Str) -> List<Str> {
+  var lines = List<Str>()
+  for stretch in source.lines() {
+    for line in stretch.split('\r') { lines.push(line) }
+  }
+
+  lines
 }
 
 fn define(edit labels: Labels, name: Str, value: Int) {
