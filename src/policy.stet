@@ -84,13 +84,26 @@ fn Policy.choose_column(self, strip: Strip, special: Special) -> Columns? {
   claim if result is some(column) { column + special.width <= strip.design.columns }
 
   if special.width > strip.design.columns { return none }
+
+  // On a crowded strip most searches end in a refusal, so no tie is broken until it matters.
+  var least_demand = @price(strip, special, 0).demand
+  for column in 1..=strip.design.columns - special.width {
+    least_demand = min(least_demand, @price(strip, special, column).demand)
+  }
+
+  if not @outweighs(special, least_demand) { return @choose_by_packing(strip, special) }
+  @cheapest_column(strip, special)
+}
+
+// Of the places with the least price, returns the leftmost.
+fn Policy.cheapest_column(self, strip: Strip, special: Special) -> Columns {
   var best: Columns = 0, least = @price(strip, special, 0)
   for column in 1..=strip.design.columns - special.width {
     price = @price(strip, special, column)
     if price < least { (best, least) = (column, price) }
   }
 
-  if @outweighs(special, least.demand) { best } else { @choose_by_packing(strip, special) }
+  best
 }
 
 // Without a margin, two instructions in equal demand would keep evicting each other.
