@@ -274,6 +274,7 @@ inline fn Machine.step(edit self, edit events: List<Event>) {
   claim changed_by_the_rules(old @strip, @strip, old @now)
   claim learned_by_the_rules(old self, self)
   claim loaded_only_if_named(old self, self)
+  claim evicted_only_without_room(old @strip, @strip)
 
   claim (old events).is_prefix_of(events)
   claim @slots.overruns() == (old @slots).overruns() + late_slots_in(events[(old events).size..])
@@ -376,6 +377,7 @@ fn Machine.run_special(
   claim changed_by_the_rules(old @strip, @strip, old @now)
   claim learned_by_the_rules(old self, self)
   claim loaded_only_if_named(old self, self)
+  claim evicted_only_without_room(old @strip, @strip)
 
   // A load is considered before the use and not after it, since it may never be wanted again.
   @policy.note_use(special, @now)
@@ -466,6 +468,15 @@ spec fn loaded_only_if_named(was: Machine, is_now: Machine) -> Bool {
     if was.as_plain().leaves_out(each) and was.strip.units[Int(each)] is none {
       is_now.strip.units[Int(each)] is none
     }
+  }
+}
+
+// Whether a step evicted nothing for a load that had enough adjacent free columns.
+spec fn evicted_only_without_room(was: Strip, is_now: Strip) -> Bool {
+  every loaded: Special, other: Special {
+    has_arrived = was.units[Int(loaded)] is none and is_now.units[Int(loaded)] is not none
+    has_left = was.units[Int(other)] is not none and is_now.units[Int(other)] is none
+    if has_arrived and has_left { not was.has_room(loaded) }
   }
 }
 

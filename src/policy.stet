@@ -23,6 +23,7 @@ pub type Policy {
   // The instructions that the program says it uses. The rest are left out.
   pub readonly named: Group = all_specials,
 }
+  claim every demand in @demand { demand >= 0 }
 
 pub fn Policy.new(design: Design) -> Policy {
   half_life = max(half_life_columns * design.column_cycles, min_half_life)
@@ -69,6 +70,7 @@ fn Policy.fade(edit self, now: Int) {
 // search isn't cheap, so a refusal stands for the time that one column takes to load.
 pub fn Policy.decide(edit self, strip: Strip, special: Special, now: Int) -> Columns? {
   claim if result is some(column) { column + special.width <= strip.design.columns }
+  claim if result is some(column) and strip.has_room(special) { strip.is_free(special, column) }
   claim if result is not none { (@named >> Int(special)) & 1 == 1 }
 
   // Being left out isn't a refusal, so it starts no wait.
@@ -82,12 +84,17 @@ pub fn Policy.decide(edit self, strip: Strip, special: Special, now: Int) -> Col
 // software.
 fn Policy.choose_column(self, strip: Strip, special: Special) -> Columns? {
   claim if result is some(column) { column + special.width <= strip.design.columns }
+  claim if result is some(column) and strip.has_room(special) { strip.is_free(special, column) }
 
   if special.width > strip.design.columns { return none }
 
   // On a crowded strip most searches end in a refusal, so no tie is broken until it matters.
   var least_demand = @price(strip, special, 0).demand
   for column in 1..=strip.design.columns - special.width {
+    invariant every earlier in 0..column {
+      if strip.is_free(special, earlier) { least_demand <= 0 }
+    }
+
     least_demand = min(least_demand, @price(strip, special, column).demand)
   }
 
@@ -97,8 +104,18 @@ fn Policy.choose_column(self, strip: Strip, special: Special) -> Columns? {
 
 // Of the places with the least price, returns the leftmost.
 fn Policy.cheapest_column(self, strip: Strip, special: Special) -> Columns {
+  proved require special.width <= strip.design.columns
+
+  claim result + special.width <= strip.design.columns
+  claim if strip.has_room(special) { strip.is_free(special, result) }
+
   var best: Columns = 0, least = @price(strip, special, 0)
   for column in 1..=strip.design.columns - special.width {
+    invariant least.demand >= 0 and (least.evicts or strip.is_free(special, best))
+    invariant every earlier in 0..column {
+      if strip.is_free(special, earlier) { least.demand == 0 and not least.evicts }
+    }
+
     price = @price(strip, special, column)
     if price < least { (best, least) = (column, price) }
   }
@@ -119,6 +136,9 @@ data Price { demand: Int = 0, evicts: Bool = false, victims_not_stale: Int = 0 }
 Price is Ordered
 
 fn Policy.price(self, strip: Strip, special: Special, column: Columns) -> Price {
+  claim result.demand >= 0
+  claim if strip.is_free(special, column) { result == Price {} } else { result.evicts }
+
   var price = Price {}
   for other in Special.all {
     if strip.is_in_the_way(other, special, column) {

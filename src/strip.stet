@@ -82,6 +82,16 @@ spec fn holds_any(units: [Unit?; special_count], special: Special, first: Int, c
   any column in first..first + count { holds(units, special, column) }
 }
 
+// Whether nothing has any of the columns that `special` would cover, starting at `first`.
+pub spec fn Strip.is_free(self, special: Special, first: Int) -> Bool {
+  every other: Special { not holds_any(@units, other, first, special.width) }
+}
+
+// Whether there are enough adjacent free columns for it.
+pub spec fn Strip.has_room(self, special: Special) -> Bool {
+  any first in 0..=@design.columns - special.width { @is_free(special, first) }
+}
+
 pub fn Strip.new(design: Design) -> Strip {
   claim result.design == design and result.clock == 0
   claim every each: Special {
