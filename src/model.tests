@@ -54,11 +54,16 @@ pub data Model {
   lines: List<Line> = [],
 }
 
-pub fn run_model(program: [Instruction], design: Design, limit: Int) -> Model {
+pub fn run_model(
+  program: [Instruction],
+  design: Design,
+  limit: Int,
+  sees_stale: Bool = true,
+) -> Model {
   var model = Model {
     design,
     columns: List.filled(design.columns, Column {}),
-    chooser: Chooser(design.column_cycles),
+    chooser: Chooser(design.column_cycles, sees_stale),
   }
 
   while model.state is :running and model.now < limit {
@@ -351,6 +356,31 @@ test "so do many turns, whose loads often have places that tie" (
 ) {
   set_time_limit(120s)
   _ = check(draw_turns(seed), Design { columns, column_cycles, stall })
+}
+
+fn until_a_second_load(events: [Event]) -> List<Event> {
+  var loaded = List<Special>()
+  for i, event in events {
+    :load(load) = event else continue
+    if loaded.has(load.special) { return events[..i] }
+    loaded.push(load.special)
+  }
+
+  events
+}
+
+test "being stale changes nothing until an instruction is loaded twice" (
+  seed: u32,
+  has_turns: Bool,
+  columns: Crowded,
+  column_cycles: Quick,
+) {
+  set_time_limit(120s)
+  program = if has_turns { draw_turns(seed) } else { draw_program(seed, has_slots: true) }
+  design = Design { columns, column_cycles, stall: 25 }
+  (_, events) = run_machine(program, design, Int.max_value())
+  without = run_model(program, design, Int.max_value(), sees_stale: false)
+  expect until_a_second_load(events) == until_a_second_load(without.events)
 }
 
 test "a drawn program ends as it was meant to" (seed: u32, ending: Ending, has_slots: Bool) {

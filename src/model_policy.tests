@@ -4,6 +4,8 @@ import ./special { Special }
 
 pub type Chooser {
   column_cycles: Int,
+  // Without this, nothing is ever stale, so a test can see what that rule changes.
+  sees_stale: Bool,
   demand: [Int; 6] = [0; 6],
   halvings: Int = 0,
   refused_at: [Int?; 6] = [none; 6],
@@ -13,7 +15,9 @@ pub type Chooser {
   pub left_out: List<Special> = [],
 }
 
-pub fn Chooser.new(column_cycles: Int) -> Chooser { Chooser { column_cycles } }
+pub fn Chooser.new(column_cycles: Int, sees_stale: Bool) -> Chooser {
+  Chooser { column_cycles, sees_stale }
+}
 
 pub fn Chooser.note_use(edit self, special: Special, now: Int) {
   due = now / max(32 * @column_cycles, 2000)
@@ -30,7 +34,7 @@ pub fn Chooser.note_use(edit self, special: Special, now: Int) {
 pub fn Chooser.note_load(edit self, special: Special) { @used_since_load[special] = Set() }
 
 fn Chooser.is_stale(self, loaded: Special, to: Special) -> Bool {
-  @used_since_load.get(to) is some(used) and not used.has(loaded)
+  @sees_stale and @used_since_load.get(to) is some(used) and not used.has(loaded)
 }
 
 pub fn Chooser.choose(
