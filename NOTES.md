@@ -17,6 +17,9 @@
 11. For a program that ends, "late alone" and "worst alone" are the "late" and "worst" that it really has with `--columns 0`.
 12. After a `rest` that ends a slot, no instruction starts before that slot's deadline, and the processor never idles beyond it.
 13. Only `rest` idles. So a program with no `rest` prints just what it would if there were no such instruction.
+14. Nothing is evicted for a load that has enough adjacent free columns.
+15. Nothing is stale to an instruction before its first load. So a program that loads no instruction twice prints just what it would if nothing were ever stale.
+16. A source gives the same program, or the same mistake, whether its lines all end in LF, CR LF or CR.
 
 ## Other rules that a user would notice
 - A load stalls the processor for its first `--stall` percent, but its cost is its whole time. That leaves out any wait for a busy victim, which is at most 4 cycles.

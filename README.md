@@ -31,6 +31,22 @@ The demo is a day at a radio tower. Here's its evening, when `convolve` is moved
 
 A file named `-` is standard input. The exit code is 0 if the program halts with no late slot, 1 if it faults, 2 for bad input or options, 3 if output was lost, 4 at `--max-cycles` or once rests have filled the clock, at 9 × 10^18 cycles, 5 if it halts with a late slot, and 141 if the reader of a pipe has gone.
 
+## Where a load goes
+An instruction's **demand** is the time that its circuit has saved lately, or would have. A loaded instruction is **stale** to another if it hasn't been used, in hardware or software, since that other's latest load began. Before an instruction's first load, nothing is stale to it.
+
+A load goes where it evicts the least demand. Among such places it takes one that evicts nothing, or else one that evicts the fewest instructions that aren't stale to it, and then the leftmost.
+
+Say that `interleave` is used early and never again, and then `convolve` and `crc` take turns. When `convolve` comes back, `interleave` has no demand and is stale to it, so sparing it is no better than evicting it.
+
+    IIVVVV..  convolve is ready
+    IICCCC..  crc is ready
+    VVVV....  convolve is ready
+    VVVVCCCC  crc is ready
+
+Being stale only breaks that tie. A stale instruction keeps its demand, stays until a load needs its columns, and is judged on eviction like any other.
+
+The limit is that instructions that fit together can still swap for good, as when one that's in use sits mid-strip with too little room on either side. In demo/stuck.s, early work leaves `reverse` there, and it's used with `distance` in one slot and with `saturate` in the next. The strip goes between `IIRRDDD.` and `IIRRSSS.` for all 100 frames, and makes 202 loads. Without the early work it makes 3, and stays at `RRDDDSSS`.
+
 ## Learning from wasted loads
 A load is considered only once the time lost since its instruction was last on the strip has reached that instruction's **need**, which starts as the load's time. A circuit has **saved** its software time less its latency for each of its runs since its latest load. If it's evicted having saved less than twice that load's time, the load was **wasted**: the need doubles, up to 256 times the load's time, and the history says so.
 
@@ -134,6 +150,7 @@ These hold for every program and every setting of the options.
 - Loaded instructions never overlap, or hang over the strip's edge.
 - An instruction runs in hardware exactly when its whole load has finished.
 - An instruction leaves the strip only when a load takes one of its columns, and never while it's loading or busy.
+- Nothing is evicted for a load that has enough adjacent free columns.
 - No column is rewritten while a result is on its way through it, and nothing starts on a column that's being rewritten.
 - There's one load at a time. It begins only once the time lost since the instruction was last on the strip has reached its need. A need is never less than the load's time, nor more than 256 times that.
 - No load ever begins for an instruction that `uses` has left out.
@@ -172,15 +189,18 @@ A model works out whole runs for itself, keeping the strip a column at a time. I
 - The history's pictures, evictions and what they say of a wasted load, times and order, the summary with its idle total, and the exit code.
 - The line for a late slot, including one that ends with the run, and its shares of the cycles lost and stalled.
 - How long each wait lasts, including a load's stall, and the counts of stalled cycles, loads and runs.
-- When a load is chosen, where it goes and what it evicts, including that one that's left out counts as having no demand, and that demand fades during a rest. That's a heuristic, and needn't find the best choice.
+- When a load is chosen, where it goes and what it evicts, including that one that's left out counts as having no demand, that demand fades during a rest, and how stale instructions break a tie. That's a heuristic, and needn't find the best choice.
 
 Other tests cover:
 - That the special instructions compute what the table says, against versions that go a bit at a time.
 - That the opcodes, widths and times are the ones on this page, and that the ordinary instructions do what it says.
 - That a short steady loop stops causing loads, and gets all of its instructions loaded if they fit together, after drawn earlier shifts. Those shifts don't raise a need far.
+- That two instructions that fit together and take turns both end up staying on the strip, after such shifts.
+- That being stale changes nothing until an instruction is loaded twice, on drawn programs.
 - That two instructions whose turns end as their loads do run faster than in software alone, over 100 rounds, and that one whose loads never pay off is soon rarely loaded.
 - That a run with no wasted load prints just what it would without learning, for the demo and one other run.
 - The figures on this page for the demos' frames, and that those of demo/paced.s keep their pace.
-- That programs with no `rest` print what they did before there was one, for the demo and the reports that the tests spell out.
+- That programs with no `rest` print what they did before there was one, for the demo and the reports in src/turn_reports.tests and src/slot_reports.tests.
 - That a million of the longest rests finish quickly. slow/clock.sh, which is run by hand, checks that a run stops with its summary when the clock is full.
+- That every line of a drawn source is read, and counted once, whether it ends in LF, CR LF or CR.
 - The format, the assembler, the options and the messages.

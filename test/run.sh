@@ -42,6 +42,14 @@ sed 's/rest$/done/' "$demo/paced.s" | "$PROGRAM" run - --source > frames
 awk '{ print } /slot 1,/ { print "out 0" }' "$demo/paced.s" | "$PROGRAM" run - --source > frames
 [ "$(awk '/out 0x00000000/ { print $1 }' frames | tr -d ,)" = "$(seq -f %.0f 3 40000 1160003)" ]
 
+# This is its example of instructions that fit together and still swap, but only after early work.
+"$PROGRAM" run "$demo/stuck.s" --source > frames
+[ "$(grep -c '  load ' frames)" -eq 202 ]
+[ "$(grep -cE 'IIRR(DDD|SSS)\.' frames)" -eq 200 ]
+sed 's/interleave r4, r3, 1//' "$demo/stuck.s" | "$PROGRAM" run - --source > frames
+[ "$(grep -c '  load ' frames)" -eq 3 ]
+grep -q RRDDDSSS frames
+
 # A report that can't be written isn't taken for a success.
 if [ -c /dev/full ]; then
   status=0
