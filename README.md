@@ -81,10 +81,17 @@ Without the two `uses`, idle circuits keep their columns, the run takes three ti
 
 - `slot` and `done` first wait until every result is out. Then the open slot ends and any new one begins, so a slot's time includes its own `slot` and its last result. One that's still open ends with the run, however that ends.
 - A slot is late if it took longer than its deadline, so exactly the deadline is on time. Nothing is cut short by a deadline, and only `rest` idles until one.
-- A `uses` holds until the next `uses`, `slot`, `done` or `rest`, inside a slot or not. At the start, and after `slot`, `done` or `rest`, all six instructions are named.
+- A `uses` holds until the next `uses`, `slot`, `done` or `rest`, inside a slot or not. At the start, and after `slot`, `done` or `rest`, all six instructions are named. So a `uses` just before a `slot` has no effect on that slot, and the assembler gives no warning of it.
 - An instruction that isn't named is **left out**. No load begins for it, and it counts as having no demand when a place is chosen for another. It still runs, in hardware if it's ready there, and stays until a load needs its columns. A load that has begun goes on.
 
 The limit is that `uses` can make a run slower where slots are too short to repay their loads. With 100 passes in each of the demo's slots in place of 1,000, it takes 936,291 cycles with `uses`, and 678,354 without.
+
+A load takes no account of deadlines, so its stall can make a short slot late, and that can recur in every frame. On 4 columns, say that each frame's long slot leaves `crc` evicted and due for a load. Then one `crc` in a 400-cycle slot begins that load, which stalls for 500. In 100 such frames, 99 of the short slots are late, against none in software alone. A bare `uses` after the `slot` prevents it, since no load can then begin in that slot.
+
+            slot 1, 400
+            uses                    ; no loads here
+            crc r2, r2, r14
+            rest
 
 ## Keeping the pace
 On the air, slots come at fixed times. `rest` does all that `done` does, and takes its one cycle. Then the processor idles until that slot's deadline, counted from the slot's beginning. This is a frame of demo/paced.s:
@@ -120,7 +127,7 @@ An instruction is eight bytes: the opcode, the registers d, a and b, and a littl
 | 02 | `out x` | Prints x in the history |
 | 03 | `set d, x` | d = x |
 | 04, 05 | `load d, a, x`, `store d, a, x` | Reads d from the word at a + x, or writes it there |
-| 06 | `slot KIND, x` | Ends any open slot, and begins one with a deadline of x cycles, unsigned. KIND is a number from 0 to 15, in the byte for d |
+| 06 | `slot KIND, x` | Ends any open slot, and begins one with a deadline of x cycles, unsigned, so `-1` is the longest. KIND is a number from 0 to 15, in the byte for d |
 | 07 | `done` | Ends any open slot |
 | 08 | `uses crc, convolve` | Names special instructions, or none if it stands alone. Its number has bit 0 for `interleave`, up to bit 5 for `crc`. Other bits are ignored |
 | 09 | `rest` | Does as `done` does, and then idles until that slot's deadline |
@@ -199,7 +206,7 @@ Other tests cover:
 - That being stale changes nothing until an instruction is loaded twice, on drawn programs.
 - That two instructions whose turns end as their loads do run faster than in software alone, over 100 rounds, and that one whose loads never pay off is soon rarely loaded.
 - That a run with no wasted load prints just what it would without learning, for the demo and one other run.
-- The figures on this page for the demos' frames, and that those of demo/paced.s keep their pace.
+- The figures on this page for the demos' frames and the short slot, and that the frames of demo/paced.s keep their pace.
 - That programs with no `rest` print what they did before there was one, for the demo and the reports in src/turn_reports.tests and src/slot_reports.tests.
 - That a million of the longest rests finish quickly. slow/clock.sh, which is run by hand, checks that a run stops with its summary when the clock is full.
 - That every line of a drawn source is read, and counted once, whether it ends in LF, CR LF or CR.
