@@ -1,7 +1,7 @@
 # Notes
 
 ## Open questions about the spec
-- What should happen when the clock is full? With `rest`, an endless program can pass 2^63 cycles in under a minute, and the ticket gives no limit. For now a run stops at 9 × 10^18 cycles as it would at `--max-cycles`, with its summary, exit code 4 and a message of its own.
+None.
 
 ## Rules that must always hold
 1. An instruction gives identical results in hardware and software.
@@ -38,9 +38,12 @@
 - An instruction that's wider than the strip always runs in software.
 - The time saved is negative if loads didn't pay off. A run's time includes its last result, but not the rest of an unfinished load. The history shows a load as ready if it finishes within that time.
 - After a fault or at `--max-cycles`, the summary is still printed. An instruction that's been fetched is finished, so it can print, stall for a load or idle after the limit. The total can pass the limit by a load's whole stall or a whole rest, and a few dozen cycles. There's no summary after Ctrl-C.
+- A run that fills the clock stops as it would at `--max-cycles`, with its summary, but with a message of its own.
+- A frame that drifts from its pace isn't reported.
 - A slot that's cut short by a fault or by `--max-cycles` is judged by the time that it had taken, on the strip and alone. A late one gets its line, but the exit code stays 1 or 4.
 - From 10 billion cycles on, a time is wider than the history's first column, and pushes the rest of its line to the right.
 - A load's stall belongs to the slot in which the load begins, even if the load finishes in a later one.
 - Software alone rests too, until the deadline by its own clock. So the time saved leaves out whatever the strip only turned into idle time. The summary's idle total is for the run with the strip.
 - A program with an unknown opcode, an unknown register or an incomplete instruction is refused before it runs. A slot's kind above 15 is refused as an unknown register, since it's in the byte for d. Fields that an opcode doesn't use are ignored, except that it waits for the registers in them. So `uses` reads only its number, and doesn't add register b.
+- The assembler gives no warnings.
 - In assembly, a slot's kind may be in decimal or hex, but can't be a label.

@@ -1,5 +1,7 @@
 # Reviews
 
+The owner has since settled questions 1 to 9. README.md and NOTES.md give the rules as they are now.
+
 ## 2027-01-09, at 51ef452: no bug found
 
 ### What was tried
