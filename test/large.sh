@@ -9,6 +9,8 @@ awk 'BEGIN { for (i = 0; i < 1000000; i++) print "at_" i ": crc r1, r1, at_" i; 
 "$PROGRAM" run large.bin --columns 64 > report
 grep -q '^software alone  38,000,001 ' report
 "$PROGRAM" run large.s --source --columns 64 | cmp - report
+tr '\n' '\r' < large.s | "$PROGRAM" assemble - | cmp - large.bin
+awk '{ printf "%s\r\n", $0 }' large.s | "$PROGRAM" assemble - | cmp - large.bin
 
 # Two instructions take turns on a strip that has room for one, a hundred thousand times. Each
 # turn outlasts the half-life of demand, so each causes a swap.
