@@ -119,7 +119,7 @@ Each frame begins exactly 40,000 cycles after the last. An instruction between a
 ## The processor
 It has 16 registers of 32 bits, of which r0 is always 0, and 65,536 words of memory, addressed by word. All start as zeros. The program is kept apart, and starts at instruction 0. It's a fault to run past its end, or to use an address outside memory.
 
-An instruction is eight bytes: the opcode, the registers d, a and b, and a little-endian number. Its operand x is register b plus the number. In assembly, x is `r2`, `-7`, `0xff`, a label or `r2 + 8`. A label is written `name:`, and `;` starts a comment. A line ends at LF, at CR LF, or at a CR with no LF after it, and each counts once in a mistake's line number.
+An instruction is eight bytes: the opcode, the registers d, a and b, and a little-endian number. Its operand x is register b plus the number. In assembly, x is `r2`, `-7`, `0xff`, a label or `r2 + 8`. A label is written `name:`, and `;` starts a comment. A line ends at LF, at CR LF, or at a CR with no LF after it, and each counts once in a mistake's line number. The assembler gives no warnings.
 
 | Opcode, in hex | Assembly | Effect, in one cycle |
 |-|-|-|

@@ -1,5 +1,5 @@
-// The choice of what to load and evict as NOTES.md words it, for the model. It sees the strip as
-// the owner of each column, and shares no code with the real policy.
+// The choice of what to load and evict as README.md and NOTES.md word it, for the model. It sees
+// the strip as the owner of each column, and shares no code with the real policy.
 import ./special { Special }
 
 pub type Chooser {
