@@ -1,16 +1,9 @@
 // These tests run the real main on a simulated machine.
 import server/scenarios { CommandResult, run_command, start_command, write_file }
+import ./command { with_command, with_program }
 import ./model { Model, run_model }
 import ./special { Special }
 import ./workload { Ending, draw_program }
-
-// Runs a test's commands on a machine where the file "program" has these instructions.
-fn with_program(source: Str, scene: fn()) {
-  scenarios.run(main, autostart: false, () => {
-    write_file("program", instruction.encode(assembler.assemble(source)))
-    scene()
-  })
-}
 
 fn refusal(message: Str) -> CommandResult {
   CommandResult { exit_code: 2, stderr: "ondemand: {message}\n" }
@@ -106,7 +99,7 @@ test "a slot stays open from one slice to the next" with scenarios {
 }
 
 test "assemble prints a program's bytes" with scenarios {
-  with_program("", () => {
+  with_command(() => {
     expect run_command("assemble -", input: "out 65").stdout.bytes == [2, 0, 0, 0, 65, 0, 0, 0]
   })
 }
@@ -121,14 +114,14 @@ test "assemble prints the bytes of slot, uses, done and rest" with scenarios {
     [9, 0, 0, 0, 0, 0, 0, 0],
   ]
 
-  with_program("", () => {
+  with_command(() => {
     ended = run_command("assemble -", input: source)
     expect ended.exit_code == 0 and ended.stdout.bytes == expected.join([])
   })
 }
 
 test "a slot of kind 16 is refused, as text or as bytes" with scenarios {
-  with_program("", () => {
+  with_command(() => {
     expect run_command("run - --source", input: "slot 15, 100\nslot 16, 100\nhalt\n")
       == refusal("line 2: expected a slot's kind, which is a number from 0 to 15")
     write_file("binary", [u8(6), 16, 0, 0, 100, 0, 0, 0])
@@ -138,7 +131,7 @@ test "a slot of kind 16 is refused, as text or as bytes" with scenarios {
 }
 
 test "a rest with an operand is refused" with scenarios {
-  with_program("", () => {
+  with_command(() => {
     expect run_command("run - --source", input: "slot 1, 100\nrest 100\nhalt\n")
       == refusal("line 2: the instruction has too few or too many operands")
   })
@@ -171,7 +164,7 @@ test "with --source, a program's text runs as its bytes do" with scenarios {
 }
 
 test "with --source, a mistake is refused as assemble refuses it" with scenarios {
-  with_program("", () => {
+  with_command(() => {
     write_file("binary", [u8(0xff)])
     expect run_command("run binary --source") == refusal("the source isn't UTF-8")
     expect run_command("run - --source", input: "out 1\nnop")
@@ -197,18 +190,18 @@ test "a lone CR ends a comment" with scenarios {
     with the strip  3  cycles, 0 of them stalled by loads
     time saved      0  cycles (0.0%)
     """
-  with_program("", () => {
+  with_command(() => {
     expect run_command("run - --source", input: "out 1 ; c\rout 2\nhalt\n")
       == CommandResult { stdout: "{expected}\n" }
   })
 }
 
 test "LF, CR LF and CR each count once in a mistake's line number" with scenarios {
-  command = each("assemble -", "run - --source")
-  with_program("", () => {
-    expect run_command(command, input: "; start\r\nout 1\rout 2 ; c\r\r\nnope\rhalt\r")
+  arguments = each("assemble -", "run - --source")
+  with_command(() => {
+    expect run_command(arguments, input: "; start\r\nout 1\rout 2 ; c\r\r\nnope\rhalt\r")
       == refusal("line 5: there's no such instruction")
-    expect run_command(command, input: "\n\r\r\n\nnope")
+    expect run_command(arguments, input: "\n\r\r\n\nnope")
       == refusal("line 5: there's no such instruction")
   })
 }
@@ -223,7 +216,7 @@ test "a reader that goes away ends an endless program with 141" with scenarios {
 
 // The history is compared to the letter. The summary is compared by its words, since other tests
 // have its layout.
-fn expect_report(printed: Str, expected: Model) {
+fn expect_printed_as_modeled(printed: Str, expected: Model) {
   (history, some(summary)) = printed.cut_text("\n\n") else panic("there's no summary")
   width = max(expected.design.columns, 5)
   expect history.lines()[1..].map(line => "{line}") == expected.history().map(line => {
@@ -269,13 +262,13 @@ fn expect_report(printed: Str, expected: Model) {
 // Runs the program's bytes through the command, and expects what the model makes of them.
 fn expect_as_modeled(program: [Instruction], design: Design, limit: Int?) {
   write_file("program", instruction.encode(program))
-  var command = "run program --columns {design.columns} --column-cycles {design.column_cycles}"
-  command.add(" --stall {design.stall}")
-  if limit is some(cycles) { command.add(" --max-cycles {cycles}") }
+  var arguments = "run program --columns {design.columns} --column-cycles {design.column_cycles}"
+  arguments.add(" --stall {design.stall}")
+  if limit is some(cycles) { arguments.add(" --max-cycles {cycles}") }
 
-  ended = run_command(command)
+  ended = run_command(arguments)
   expected = run_model(program, design, limit else Int.max_value())
-  expect_report(ended.stdout, expected)
+  expect_printed_as_modeled(ended.stdout, expected)
   expect ended.exit_code == match expected.state {
     :halted => if expected.ended_slots.any(slot => slot.took > slot.deadline) { 5 } else { 0 }
     :no_instruction(_) | :bad_address(_, _) => 1
@@ -297,7 +290,7 @@ test "a drawn run prints the model's history and summary" (
   set_time_limit(120s)
   program = draw_program(seed, ending, has_slots)
   design = Design { columns, column_cycles, stall }
-  with_program("", () => {
+  with_command(() => {
     expect_as_modeled(program, design, none)
     expect_as_modeled(program, design, Int(seed) % 10_000)
   })
@@ -309,7 +302,7 @@ test "so does a run that's stopped at any cycle of a load" with scenarios {
   padding = "set r3, 0\n".repeat(each(0..5))
   source = "crc r1, r0, 1\n".repeat(7) + "interleave r2, r0, 1\n".repeat(3)
   program = assembler.assemble(source + padding + "again: crc r1, r0, 1\njump again")
-  with_program("", () => {
+  with_command(() => {
     for limit in 320..=390 {
       expect_as_modeled(program, Design { columns: 6, column_cycles: 28, stall: 0 }, limit)
     }
@@ -322,7 +315,7 @@ test "so does a run of several slices, with a load that spans two of them" with 
   )
   design = Design { columns: 4, column_cycles: 10_000, stall: each(0, 100) }
   expect 4 * design.column_cycles < slice_cycles < 8 * design.column_cycles
-  with_program("", () => expect_as_modeled(program, design, 2 * slice_cycles + 100))
+  with_command(() => expect_as_modeled(program, design, 2 * slice_cycles + 100))
 }
 
 test "so does a run whose load finishes just after a slice, with a result on its way"
@@ -333,5 +326,5 @@ test "so does a run whose load finishes just after a slice, with a result on its
   source = "crc r1, r0, 1\n".repeat(7) + "interleave r2, r0, 1\n".repeat(3)
   program = assembler.assemble(delay + padding + source + "again: crc r0, r0, 1\nout 1\njump again")
   design = Design { columns: 6, column_cycles: 28, stall: 0 }
-  with_program("", () => expect_as_modeled(program, design, slice_cycles + 10))
+  with_command(() => expect_as_modeled(program, design, slice_cycles + 10))
 }

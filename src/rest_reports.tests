@@ -1,7 +1,6 @@
 // The whole report that the command prints for programs that rest.
 import server/scenarios { run_command }
-import ./main
-import ./slot_reports { expect_report }
+import ./command { expect_report, with_command }
 
 test "a frame that rests keeps its pace" with scenarios {
   program = """
@@ -43,7 +42,7 @@ test "a frame that rests keeps its pace" with scenarios {
     with the strip  4,503  cycles, 0 of them stalled by loads and 4,362 idle
     time saved          0  cycles (0.0%)
     """
-  expect_report(program, "--source", expected, 0)
+  expect_report(program, "--source", expected)
 }
 
 test "a rest idles only if the deadline is still ahead, and a late slot isn't made up for"
@@ -136,7 +135,7 @@ test "a rest with no slot open takes one cycle, and its fields are ignored" with
     with the strip  60  cycles, 0 of them stalled by loads and 48 idle
     time saved       0  cycles (0.0%)
     """
-  expect_report(program, "", expected, 0)
+  expect_report(program, "", expected)
 }
 
 test "a load finishes during a rest" with scenarios {
@@ -175,7 +174,7 @@ test "a load finishes during a rest" with scenarios {
     with the strip  5,009  cycles, 0 of them stalled by loads and 2,517 idle
     time saved         33  cycles (0.7%)
     """
-  expect_report(program, "--source --stall 0", expected, 0)
+  expect_report(program, "--source --stall 0", expected)
 }
 
 test "demand fades during a rest" with scenarios {
@@ -215,7 +214,7 @@ test "demand fades during a rest" with scenarios {
     with the strip  217,108  cycles, 1,000 of them stalled by loads and 199,997 idle
     time saved       65,535  cycles (23.2%)
     """
-  expect_report(program, "--source --columns 4", expected, 0)
+  expect_report(program, "--source --columns 4", expected)
 }
 
 test "a run that never idled has no idle total" with scenarios {
@@ -358,7 +357,7 @@ test "a bare uses keeps a load's stall out of a short slot" with scenarios {
     with the strip  901,203  cycles, 3,000 of them stalled by loads and 776,175 idle
     time saved            0  cycles (0.0%)
     """
-  expect_report(program, "--source --columns 4", expected, 0)
+  expect_report(program, "--source --columns 4", expected)
 }
 
 test "without it, that slot is late in every frame but the first" with scenarios {
@@ -366,7 +365,7 @@ test "without it, that slot is late in every frame but the first" with scenarios
     ("", 5, "   1    100    99     539           0           39"),
     ("uses", 0, "   1    100     0      40           0           40"),
   )
-  scenarios.run(main.main, autostart: false, () => {
+  with_command(() => {
     source = frames_with_a_short_slot(100, uses_line)
     ended = run_command("run - --source --columns 4", input: source)
     expect ended.exit_code == exit_code and ended.stdout.lines().has(row)

@@ -1,15 +1,6 @@
 // The whole report that the command prints for programs that have slots.
-import server/scenarios { CommandResult, run_command, write_file }
-import ./main
-
-pub fn expect_report(program: [u8], options: Str, report: Str, exit_code: Int, message: Str = "") {
-  scenarios.run(main.main, autostart: false, () => {
-    write_file("program", program)
-    stderr = if message.is_empty() { "" } else { "ondemand: {message}\n" }
-    expect run_command("run program {options}")
-      == CommandResult { exit_code, stdout: "{report}\n", stderr }
-  })
-}
+import server/scenarios
+import ./command { expect_report }
 
 test "without uses, idle circuits keep their columns and slots are late" with scenarios {
   program = """
@@ -198,7 +189,7 @@ test "with uses, the same slots are all on time" with scenarios {
     with the strip   74,928  cycles, 6,000 of them stalled by loads
     time saved      357,102  cycles (82.7%)
     """
-  expect_report(program, "--source", expected, 0)
+  expect_report(program, "--source", expected)
 }
 
 test "a slot's time runs from its own cycle to its last result" with scenarios {

@@ -1,6 +1,6 @@
 // The whole report that the command prints where an instruction comes back beside an idle one.
 import server/scenarios
-import ./slot_reports { expect_report }
+import ./command { expect_report }
 import ./special { Special }
 
 test "two instructions that fit together settle, in place of one that's idle" with scenarios {
@@ -121,7 +121,7 @@ test "so they do with no uses, where other work lets their demand fade" with sce
     with the strip  12,381,832  cycles, 2,750 of them stalled by loads
     time saved       2,321,771  cycles (15.8%)
     """
-  expect_report(program, "--source", expected, 0)
+  expect_report(program, "--source", expected)
 }
 
 // Runs each instruction in turn, for its number of passes.
@@ -177,7 +177,7 @@ test "being stale is counted from the latest load, and not from the first" with 
     with the strip   2,368  cycles, 100 of them stalled by loads
     time saved      10,845  cycles (82.1%)
     """
-  expect_report(program, "--source --column-cycles 20", expected, 0)
+  expect_report(program, "--source --column-cycles 20", expected)
 }
 
 test "free columns are taken before a stale instruction's" with scenarios {
@@ -216,7 +216,7 @@ test "free columns are taken before a stale instruction's" with scenarios {
     with the strip   1,822  cycles, 65 of them stalled by loads
     time saved       8,229  cycles (81.9%)
     """
-  expect_report(program, "--source --columns 7 --column-cycles 20", expected, 0)
+  expect_report(program, "--source --columns 7 --column-cycles 20", expected)
 }
 
 test "a stale instruction keeps its demand" with scenarios {
@@ -246,5 +246,5 @@ test "a stale instruction keeps its demand" with scenarios {
     with the strip  3,034  cycles, 65 of them stalled by loads
     time saved      1,951  cycles (39.1%)
     """
-  expect_report(program, "--source --column-cycles 20", expected, 0)
+  expect_report(program, "--source --column-cycles 20", expected)
 }

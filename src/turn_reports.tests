@@ -1,16 +1,7 @@
 // The whole report that the command prints for work that comes in turns.
-import server/scenarios { CommandResult, run_command, write_file }
-import ./assembler
-import ./instruction
-import ./main
+import server/scenarios
+import ./command { bytes_of, expect_report }
 import ./turns { Turn, in_rounds }
-
-fn expect_report(source: Str, options: Str, expected: Str) {
-  scenarios.run(main.main, autostart: false, () => {
-    write_file("program", instruction.encode(assembler.assemble(source)))
-    expect run_command("run program {options}") == CommandResult { stdout: "{expected}\n" }
-  })
-}
 
 test "a need grows to 256 loads, and a wasted load is still reported there" with scenarios {
   turns = [Turn { specials: [:crc], passes: 600 }, Turn { specials: [:convolve], passes: 600 }]
@@ -100,7 +91,7 @@ test "a need grows to 256 loads, and a wasted load is still reported there" with
     with the strip  2,737,250  cycles, 12,000 of them stalled by loads
     time saved      2,303,352  cycles (45.7%)
     """
-  expect_report(in_rounds(100, turns), "--columns 4", expected)
+  expect_report(bytes_of(in_rounds(100, turns)), "--columns 4", expected)
 }
 
 test "turns that end as their loads do leave one instruction on the strip" with scenarios {
@@ -158,7 +149,7 @@ test "turns that end as their loads do leave one instruction on the strip" with 
     with the strip  2,780,364  cycles, 6,000 of them stalled by loads
     time saved        233,438  cycles (7.7%)
     """
-  expect_report(in_rounds(100, turns), "--columns 4", expected)
+  expect_report(bytes_of(in_rounds(100, turns)), "--columns 4", expected)
 }
 
 test "a load that saves one run less than twice its time is wasted" with scenarios {
@@ -190,7 +181,7 @@ test "a load that saves one run less than twice its time is wasted" with scenari
     with the strip  3,215  cycles, 99 of them stalled by loads
     time saved      4,195  cycles (56.6%)
     """
-  expect_report(in_rounds(1, turns), "--columns 4 --column-cycles 33", expected)
+  expect_report(bytes_of(in_rounds(1, turns)), "--columns 4 --column-cycles 33", expected)
 }
 
 test "a load that saves exactly twice its time isn't" with scenarios {
@@ -222,7 +213,7 @@ test "a load that saves exactly twice its time isn't" with scenarios {
     with the strip  3,222  cycles, 99 of them stalled by loads
     time saved      4,228  cycles (56.8%)
     """
-  expect_report(in_rounds(1, turns), "--columns 4 --column-cycles 33", expected)
+  expect_report(bytes_of(in_rounds(1, turns)), "--columns 4 --column-cycles 33", expected)
 }
 
 test "a load that pays off puts the need back" with scenarios {
@@ -274,7 +265,7 @@ test "a load that pays off puts the need back" with scenarios {
     with the strip  536,637  cycles, 4,000 of them stalled by loads
     time saved       61,889  cycles (10.3%)
     """
-  expect_report(in_rounds(1, turns), "--columns 4", expected)
+  expect_report(bytes_of(in_rounds(1, turns)), "--columns 4", expected)
 }
 
 test "each victim is judged for itself, and its need holds beside free columns" with scenarios {
@@ -312,7 +303,7 @@ test "each victim is judged for itself, and its need holds beside free columns" 
     with the strip  178,530  cycles, 1,500 of them stalled by loads
     time saved       19,435  cycles (9.8%)
     """
-  expect_report(in_rounds(1, turns), "--columns 4", expected)
+  expect_report(bytes_of(in_rounds(1, turns)), "--columns 4", expected)
 }
 
 test "an eviction that's only a move is judged too" with scenarios {
@@ -346,7 +337,7 @@ test "an eviction that's only a move is judged too" with scenarios {
     with the strip  23,375  cycles, 1,750 of them stalled by loads
     time saved      57,171  cycles (71.0%)
     """
-  expect_report(in_rounds(1, turns), "--columns 8", expected)
+  expect_report(bytes_of(in_rounds(1, turns)), "--columns 8", expected)
 }
 
 test "a run with no wasted load is as it would be without learning" with scenarios {
@@ -383,5 +374,5 @@ test "a run with no wasted load is as it would be without learning" with scenari
     with the strip    312,984  cycles, 3,000 of them stalled by loads
     time saved        719,228  cycles (69.7%)
     """
-  expect_report(in_rounds(3, turns), "--columns 4", expected)
+  expect_report(bytes_of(in_rounds(3, turns)), "--columns 4", expected)
 }
