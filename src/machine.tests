@@ -1,19 +1,8 @@
 import random
 import ./assembler
+import ./runs { outputs, run_source }
 
-const no_strip = Design { columns: 0, column_cycles: 1, stall: 0 }
-
-fn finish(source: Str, design: Design = no_strip) -> (Machine, List<Event>) {
-  var machine = Machine(assembler.assemble(source), design), events = List<Event>()
-  machine.run(1_000_000, edit events)
-  (machine, events)
-}
-
-fn outputs(events: [Event]) -> List<u32> {
-  events.filter_map(event => if event is :output(_, value) { value } else { none })
-}
-
-fn prints(source: Str) -> List<u32> { outputs(finish(source).1) }
+fn prints(source: Str) -> List<u32> { outputs(run_source(source).1) }
 
 test "each arithmetic opcode does its own operation" {
   cases: List<(Str, u32)> = [
@@ -58,18 +47,19 @@ test "memory starts as zeros, and keeps what's stored up to its last word" {
 }
 
 test "a program ends by halting, or by a fault" {
-  expect finish("halt").0.state == :halted
-  expect finish("").0.state == :no_instruction(0)
-  expect finish("jump -1").0.state == :no_instruction(0xffff_ffff)
-  expect finish("out 1\n{each("load", "store")} r1, r0, 65536").0.state == :bad_address(1, 65536)
-  expect finish("again: jump again").0.state == :running
+  expect run_source("halt").0.state == :halted
+  expect run_source("").0.state == :no_instruction(0)
+  expect run_source("jump -1").0.state == :no_instruction(0xffff_ffff)
+  expect run_source("out 1\n{each("load", "store")} r1, r0, 65536").0.state
+    == :bad_address(1, 65536)
+  expect run_source("again: jump again").0.state == :running
 }
 
 test "the timing of a load, worked by hand" {
   // Two fallbacks of 30 cycles lose the 56 that the load takes. It stalls for 14, and two more
   // fallbacks outlast it. The fifth use runs on the strip, and `out` waits a cycle for its result.
   source = "interleave r1, r0, 1\n".repeat(5) + "out r1\nhalt"
-  (machine, events) = finish(source, Design { columns: 2, column_cycles: 28, stall: 25 })
+  (machine, events) = run_source(source, Design { columns: 2, column_cycles: 28, stall: 25 })
   load = Load {
     special: :interleave,
     column: 0,
@@ -89,7 +79,7 @@ test "a result is waited for only by an instruction that names its register" {
   design = Design { columns: 4, column_cycles: 1, stall: 100 }
   cases = [("set r2, 1", 44), ("set r1, 1", 48), ("add r2, r1, 0", 48), ("set r2, r1", 48)]
   for (between, at) in cases {
-    (machine, events) = finish("crc r1, r0, 1\ncrc r1, r0, 1\n{between}\nout 0\nhalt", design)
+    (machine, events) = run_source("crc r1, r0, 1\ncrc r1, r0, 1\n{between}\nout 0\nhalt", design)
     expect events[1] == :output(at, 0)
     expect machine.cycles() == max(at + 2, 47)
   }
@@ -98,7 +88,7 @@ test "a result is waited for only by an instruction that names its register" {
 test "slot, done and rest wait for every result, even one that no register gets" {
   // The second crc starts on the strip at cycle 42, and its result is out at 47.
   source = "crc r0, r0, 1\ncrc r0, r0, 1\n{each("slot 1, 9", "done", "rest")}\nout 0\nhalt"
-  (_, events) = finish(source, Design { columns: 4, column_cycles: 1, stall: 100 })
+  (_, events) = run_source(source, Design { columns: 4, column_cycles: 1, stall: 100 })
   expect events[1..] == [:output(48, 0)]
 }
 
@@ -107,21 +97,21 @@ test "a slot's kind isn't a register" {
 }
 
 test "the instruction after a rest starts at the slot's deadline" {
-  (machine, events) = finish("set r1, 0\nset r1, 0\nslot 1, 1000\nrest\nout 0\nhalt")
+  (machine, events) = run_source("set r1, 0\nset r1, 0\nslot 1, 1000\nrest\nout 0\nhalt")
   expect events == [:output(1002, 0)]
   expect (machine.idle, machine.software_alone) == (998, 1004)
 }
 
 test "nothing idles once the deadline has come, or with no slot open, or without a rest" {
   ending = each("slot 2, 2\nrest", "done\nrest", "slot 2, 100\ndone")
-  (machine, events) = finish("slot 1, 100\n{ending}\nout 0\nhalt")
+  (machine, events) = run_source("slot 1, 100\n{ending}\nout 0\nhalt")
   expect events == [:output(3, 0)] and machine.idle == 0
 }
 
 test "the wait for a result is part of the slot, and isn't idle" {
   // The second crc starts on the strip at cycle 43, and its result is out at 48.
   source = "slot 1, 60\ncrc r0, r0, 1\ncrc r0, r0, 1\nrest\nout 0\nhalt"
-  (machine, events) = finish(source, Design { columns: 4, column_cycles: 1, stall: 100 })
+  (machine, events) = run_source(source, Design { columns: 4, column_cycles: 1, stall: 100 })
   expect events[1..] == [:output(60, 0)]
   expect (machine.idle, machine.final_slots().0.with_strip.records[1].worst) == (11, 48)
 

@@ -6,6 +6,7 @@ import ./hardware
 import ./instruction { Instruction }
 import ./machine { Event, Machine, State, Tally }
 import ./model_policy { Chooser, owners_of }
+import ./runs { outputs, run_machine }
 import ./slots { EndedSlot, Late }
 import ./special { Special }
 import ./strip { Design, Load, Waste }
@@ -287,17 +288,6 @@ fn Model.run_special(edit self, special: Special, d: u8) {
   @count_alone(special.software_cycles)
 }
 
-fn run_machine(program: List<Instruction>, design: Design, limit: Int) -> (Machine, List<Event>) {
-  var ran = Machine(program, design), events = List<Event>()
-  ran.run(limit, edit events)
-  if ran.final_slots().1 is some(late) { events.push(:late(late)) }
-  (ran, events)
-}
-
-fn outputs(events: [Event]) -> List<u32> {
-  events.filter_map(event => if event is :output(_, value) { value } else { none })
-}
-
 // Returns the number of loads.
 fn check(program: List<Instruction>, design: Design, limit: Int = Int.max_value()) -> Int {
   (ran, events) = run_machine(program, design, limit)
@@ -378,7 +368,7 @@ test "being stale changes nothing until an instruction is loaded twice" (
   set_time_limit(120s)
   program = if has_turns { draw_turns(seed) } else { draw_program(seed, has_slots: true) }
   design = Design { columns, column_cycles, stall: 25 }
-  (_, events) = run_machine(program, design, Int.max_value())
+  (_, events) = run_machine(program, design)
   without = run_model(program, design, Int.max_value(), sees_stale: false)
   expect until_a_second_load(events) == until_a_second_load(without.events)
 }

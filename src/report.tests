@@ -1,4 +1,4 @@
-import ./assembler
+import ./runs { run_source }
 import ./strip { Design }
 
 fn load_of(special: Special, column: Columns, at: Int) -> Event {
@@ -32,9 +32,7 @@ test "the history shows each change in order of time" {
 }
 
 fn summary_of(source: Str) -> Text {
-  design = Design { columns: 2, column_cycles: 28, stall: 100 }
-  var ran = Machine(assembler.assemble(source), design), events = List<Event>()
-  ran.run(1000, edit events)
+  (ran, _) = run_source(source, Design { columns: 2, column_cycles: 28, stall: 100 })
   summary(ran)
 }
 

@@ -3,6 +3,7 @@ import random
 import ./assembler
 import ./instruction { Instruction }
 import ./machine { Event, Machine }
+import ./runs { run_source }
 import ./special { Special }
 import ./strip { Design }
 
@@ -39,17 +40,12 @@ pub fn draw_turns(seed: u32) -> List<Instruction> {
   assembler.assemble(source + "halt")
 }
 
-fn finish(source: Str, design: Design) -> Machine {
-  var ran = Machine(assembler.assemble(source), design), events = List<Event>()
-  ran.run(10_000_000, edit events)
-  expect ran.state is :halted
-  ran
-}
-
 test "turns that don't repay their loads stop swapping every time" {
   (passes, pause, loads, cycles) = each((600, 0, 24, 2_737_250), (62, 100, 12, 2_780_364))
   turns = [Turn { specials: [:crc], passes, pause }, Turn { specials: [:convolve], passes, pause }]
-  ran = finish(in_rounds(100, turns), Design { columns: 4, column_cycles: 500, stall: 25 })
+  design = Design { columns: 4, column_cycles: 500, stall: 25 }
+  (ran, _) = run_source(in_rounds(100, turns), design)
+  expect ran.state is :halted
   expect (ran.tallies.sum(tally => tally.loads), ran.cycles()) == (loads, cycles)
 }
 
@@ -82,7 +78,8 @@ test "turns that end as their loads do still run faster than in software alone" 
     Turn { specials: [special], passes, pause: 2 * column_cycles }
   })
 
-  ran = finish(in_rounds(100, turns), design)
+  (ran, _) = run_source(in_rounds(100, turns), design)
+  expect ran.state is :halted
   expect ran.cycles() < ran.software_alone
 }
 
