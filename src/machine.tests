@@ -1,6 +1,7 @@
 import random
 import ./assembler
 import ./runs { outputs, run_source }
+import ./sources { counted_loop, uses_of }
 
 fn prints(source: Str) -> List<u32> { outputs(run_source(source).1) }
 
@@ -119,15 +120,6 @@ test "the wait for a result is part of the slot, and isn't idle" {
   expect machine.software_alone == 80
 }
 
-// A shift of the day, which runs these lines this many times.
-fn shift(label: Str, passes: Int, lines: Str) -> Text {
-  "set r3, {passes}\n{label}: {lines}\nsub r3, r3, 1\nbne r3, r0, {label}\n"
-}
-
-fn uses_of(specials: [Special]) -> Text {
-  specials.map(special => "{special.name} r0, r2, 0").join("\n")
-}
-
 // Runs an endless program until it has had time to settle, and returns the instructions that still
 // fall back to software after that.
 fn left_in_software(source: Str, design: Design, settled_at: Int) -> List<Special> {
@@ -144,17 +136,18 @@ const default_design = Design { columns: 8, column_cycles: 500, stall: 25 }
 
 test "a favorite between two idle neighbors makes way for one that fits beside it" {
   // These shifts leave RRVVVVII.
-  earlier = shift("a", 200, uses_of([:reverse]))
-    + shift("b", 200, uses_of([:convolve]))
-    + shift("c", 200, uses_of([:interleave]))
+  earlier = counted_loop("a", 200, uses_of([:reverse]))
+    + counted_loop("b", 200, uses_of([:convolve]))
+    + counted_loop("c", 200, uses_of([:interleave]))
   last = "again: {uses_of([:convolve, :crc])}\njump again"
   expect left_in_software(earlier + last, default_design, 200_000) == []
 }
 
 test "a favorite makes way for one in modest use, once that has lost enough" {
   // These shifts leave RRVVVV.., and then crc loses about a seventh of the time.
-  earlier = shift("a", 200, uses_of([:reverse])) + shift("b", 200, uses_of([:convolve]))
-  last = "again: {uses_of([:crc])}\n{shift("c", 60, uses_of([:convolve]))}jump again"
+  earlier =
+    counted_loop("a", 200, uses_of([:reverse])) + counted_loop("b", 200, uses_of([:convolve]))
+  last = "again: {uses_of([:crc])}\n{counted_loop("c", 60, uses_of([:convolve]))}jump again"
   expect left_in_software(earlier + last, default_design, 200_000) == []
 }
 
@@ -166,7 +159,9 @@ fn shuffled_specials(edit rng: random.Rng) -> List<Special> {
 
 // Each instruction has a shift to itself, so the strip is left with whatever that happens to give.
 fn earlier_shifts(edit rng: random.Rng) -> Text {
-  shuffled_specials(edit rng).map(special => shift(special.name, 200, uses_of([special]))).join("")
+  shuffled_specials(edit rng)
+    .map(special => counted_loop(special.name, 200, uses_of([special])))
+    .join("")
 }
 
 type Crowded = Int where 4 <= it <= 14
@@ -191,7 +186,7 @@ test "whatever earlier shifts left, a loop's instructions reach the strip if the
   // Some are used more than the rest, and the padding makes them all a smaller share of the time.
   var body = "set r1, 0\n".repeat(rng.below(60))
   for special in wanted { body.add("{uses_of([special])}\n".repeat(1 + rng.below(4))) }
-  source.add("again:\n{shift("steady", 50, body)}")
+  source.add("again:\n{counted_loop("steady", 50, body)}")
   if has_occasional_others { source.add(uses_of(others)) }
 
   left = left_in_software("{source}\njump again", Design { columns, column_cycles, stall }, 300_000)
@@ -221,9 +216,9 @@ type Handover = uses | rest | other_work
 fn turn_of(special: Special, handover: Handover) -> Text {
   (label, use) = ("turn_of_{special.name}", uses_of([special]))
   match handover {
-    :uses => "uses {special.name}\n{shift(label, 200, use)}"
-    :rest => "slot 1, 40000\n{shift(label, 200, use)}rest\n"
-    :other_work => shift(label, 200, "set r1, 0\n".repeat(100) + use)
+    :uses => "uses {special.name}\n{counted_loop(label, 200, use)}"
+    :rest => "slot 1, 40000\n{counted_loop(label, 200, use)}rest\n"
+    :other_work => counted_loop(label, 200, "set r1, 0\n".repeat(100) + use)
   }
 }
 

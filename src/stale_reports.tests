@@ -1,6 +1,7 @@
 // The whole report that the command prints where an instruction comes back beside an idle one.
 import server/scenarios
 import ./command { expect_report }
+import ./sources { counted_loop }
 import ./special { Special }
 
 test "two instructions that fit together settle, in place of one that's idle" with scenarios {
@@ -129,8 +130,7 @@ fn in_turns(turns: [(Special, Int)], has_uses: Bool) -> Text {
   var source = ""
   for i, (special, passes) in turns {
     if has_uses { source.add("uses {special.name}\n") }
-    source.add("set r3, {passes}\nt{i}: {special.name} r4, r3, 1\n")
-    source.add("sub r3, r3, 1\nbne r3, r0, t{i}\n")
+    source.add(counted_loop("turn_{i}", passes, "{special.name} r4, r3, 1"))
   }
 
   source + "halt\n"

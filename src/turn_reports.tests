@@ -1,7 +1,7 @@
 // The whole report that the command prints for work that comes in turns.
 import server/scenarios
 import ./command { bytes_of, expect_report }
-import ./turns { Turn, in_rounds }
+import ./sources { Turn, in_rounds }
 
 test "a need grows to 256 loads, and a wasted load is still reported there" with scenarios {
   turns = [Turn { specials: [:crc], passes: 600 }, Turn { specials: [:convolve], passes: 600 }]

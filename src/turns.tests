@@ -4,28 +4,9 @@ import ./assembler
 import ./instruction { Instruction }
 import ./machine { Event, Machine }
 import ./runs { run_source }
+import ./sources { Turn, in_rounds }
 import ./special { Special }
 import ./strip { Design }
-
-// A turn makes `passes` passes over its instructions. After each it idles in a loop of two cycles,
-// which goes round `pause` times.
-pub data Turn { specials: List<Special>, passes: Int, pause: Int = 0 }
-
-pub fn in_rounds(rounds: Int, turns: [Turn]) -> Text {
-  var source = "set r1, {rounds}\nround:\n"
-  for i, turn in turns {
-    // The second `set` only takes a cycle.
-    source.add("set r2, {turn.passes}\nset r0, 0\nturn_{i}:\n")
-    for special in turn.specials { source.add("{special.name} r0, r0, 0\n") }
-    if turn.pause > 0 {
-      source.add("set r3, {turn.pause}\nidle_{i}: sub r3, r3, 1\nbne r3, r0, idle_{i}\n")
-    }
-
-    source.add("sub r2, r2, 1\nbne r2, r0, turn_{i}\n")
-  }
-
-  source + "sub r1, r1, 1\nbne r1, r0, round\nhalt"
-}
 
 // Most of these turns leave out every other instruction, so that many places evict no demand. Some
 // are over before a load would be.
