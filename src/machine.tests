@@ -1,5 +1,6 @@
 import random
 import ./assembler
+import ./ranges { Crowded, Quick }
 import ./runs { outputs, run_source }
 import ./sources { counted_loop, uses_of }
 
@@ -163,9 +164,6 @@ fn earlier_shifts(edit rng: random.Rng) -> Text {
     .map(special => counted_loop(special.name, 200, uses_of([special])))
     .join("")
 }
-
-type Crowded = Int where 4 <= it <= 14
-type Quick = Int where 1 <= it <= 100
 
 // This says nothing about how the policy works, so it holds any policy to using the room there is.
 test "whatever earlier shifts left, a loop's instructions reach the strip if they fit together" (

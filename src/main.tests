@@ -2,6 +2,7 @@
 import server/scenarios { CommandResult, run_command, start_command, write_file }
 import ./command { with_command, with_program }
 import ./model { Model, run_model }
+import ./ranges { Narrow, Quick }
 import ./special { Special }
 import ./workload { Ending, draw_program }
 
@@ -275,9 +276,6 @@ fn expect_as_modeled(program: [Instruction], design: Design, limit: Int?) {
     :running => 4
   }
 }
-
-type Narrow = Int where 0 <= it <= 12
-type Quick = Int where 1 <= it <= 60
 
 test "a drawn run prints the model's history and summary" (
   seed: u32,

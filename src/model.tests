@@ -6,6 +6,7 @@ import ./hardware
 import ./instruction { Instruction }
 import ./machine { Event, Machine, State, Tally }
 import ./model_policy { Chooser, owners_of }
+import ./ranges { Crowded, Narrow, Quick }
 import ./runs { outputs, run_machine }
 import ./slots { EndedSlot, Late }
 import ./special { Special }
@@ -307,9 +308,6 @@ fn check(program: List<Instruction>, design: Design, limit: Int = Int.max_value(
   ran.tallies.sum(tally => tally.loads)
 }
 
-type Narrow = Int where 0 <= it <= 20
-type Quick = Int where 1 <= it <= 60
-
 test "a run keeps every rule, and takes the model's time" (
   seed: u32,
   ending: Ending,
@@ -335,8 +333,6 @@ test "so do crowded runs that have slots" {
   programs = List.filled_by(60, seed => draw_program(u32(seed), has_slots: true))
   expect programs.sum(program => check(program, design)) > 100
 }
-
-type Crowded = Int where 5 <= it <= 14
 
 test "so do many turns, whose loads often have places that tie" (
   seed: u32,

@@ -3,6 +3,7 @@ import random
 import ./assembler
 import ./instruction { Instruction }
 import ./machine { Event, Machine }
+import ./ranges { Quick }
 import ./runs { run_source }
 import ./sources { Turn, in_rounds }
 import ./special { Special }
@@ -29,8 +30,6 @@ test "turns that don't repay their loads stop swapping every time" {
   expect ran.state is :halted
   expect (ran.tallies.sum(tally => tally.loads), ran.cycles()) == (loads, cycles)
 }
-
-type Quick = Int where 1 <= it <= 60
 
 // Two instructions, and a strip that has room for either but not for both.
 fn draw_rivals(edit rng: random.Rng) -> ([Special; 2], strip.Columns) {
