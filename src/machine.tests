@@ -1,6 +1,6 @@
 import random
 import ./assembler
-import ./ranges { Crowded, Quick }
+import ./ranges { Crowded, Narrow, Quick }
 import ./runs { outputs, run_source }
 import ./sources { counted_loop, uses_of }
 
@@ -234,4 +234,24 @@ test "whatever earlier shifts left, two that take turns stay on the strip if the
   turns = turn_of(one, handover) + turn_of(other, handover)
   source = "{earlier_shifts(edit rng)}again:\n{turns}jump again"
   expect left_in_software(source, Design { columns, column_cycles, stall }, 400_000) == []
+}
+
+// A policy could keep every rule and still spend the whole day swapping.
+test "a steady workload settles, and then causes no more loads" (
+  seed: u32,
+  columns: Narrow,
+  is_quick: Bool,
+) {
+  set_time_limit(120s)
+  var rng = random.new(seed), source = "again:\n"
+  for _ in 0..=rng.below(12) {
+    source.add("{Special.all[rng.below(Special.all.size)].name} r1, r2, 0\n")
+  }
+
+  design = Design { columns, column_cycles: if is_quick { 1 } else { 100 }, stall: 25 }
+  var ran = Machine(assembler.assemble(source + "jump again"), design), events = List<Event>()
+  ran.run(100_000, edit events)
+  events.clear()
+  ran.run(200_000, edit events)
+  expect events == []
 }

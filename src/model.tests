@@ -1,18 +1,13 @@
-// Checks whole runs against a slow model that keeps the strip a column at a time. The model takes
-// nothing from the machine, and works out every value, choice, time and count for itself.
-import random
-import ./assembler
+// A slow model of a whole run, which keeps the strip a column at a time. It takes nothing from the
+// machine, and works out every value, choice, time and count for itself. against_model.tests
+// compares the machine with it, and main.tests what the command prints.
 import ./hardware
 import ./instruction { Instruction }
-import ./machine { Event, Machine, State, Tally }
+import ./machine { Event, State, Tally }
 import ./model_policy { Chooser, owners_of }
-import ./ranges { Crowded, Narrow, Quick }
-import ./runs { outputs, run_machine }
 import ./slots { EndedSlot, Late }
 import ./special { Special }
 import ./strip { Design, Load, Waste }
-import ./turns { draw_turns }
-import ./workload { Ending, draw_program }
 
 pub data Column { owner: Special? = none, ready_at: Int = 0, busy_until: Int = 0 }
 
@@ -287,120 +282,4 @@ fn Model.run_special(edit self, special: Special, d: u8) {
   }
 
   @count_alone(special.software_cycles)
-}
-
-// Returns the number of loads.
-fn check(program: List<Instruction>, design: Design, limit: Int = Int.max_value()) -> Int {
-  (ran, events) = run_machine(program, design, limit)
-  model = run_model(program, design, limit)
-  expect events == model.events
-  expect (ran.state, ran.tallies) == (model.state, model.tallies)
-  expect (ran.cycles(), ran.stalled, ran.idle, ran.software_alone)
-    == (model.cycles(), model.stalled, model.idle, model.software_alone)
-
-  // A run that was cut short is compared with one that has had time for the same instructions.
-  limit_alone = if ran.state is :running { ran.software_alone } else { Int.max_value() }
-  (alone, events_alone) = run_machine(program, Design { ..design, columns: 0 }, limit_alone)
-  expect (ran.state, outputs(events)) == (alone.state, outputs(events_alone))
-  expect ran.software_alone == alone.cycles()
-  expect ran.cycles() <= 2 * alone.cycles()
-  expect ran.final_slots().0.alone.records == alone.final_slots().0.with_strip.records
-  ran.tallies.sum(tally => tally.loads)
-}
-
-test "a run keeps every rule, and takes the model's time" (
-  seed: u32,
-  ending: Ending,
-  has_slots: Bool,
-  columns: Narrow,
-  column_cycles: Quick,
-  stall: strip.Percent,
-) {
-  set_time_limit(120s)
-  program = draw_program(seed, ending, has_slots)
-  design = Design { columns, column_cycles, stall }
-  _ = check(program, design)
-  _ = check(program, design, limit: Int(seed) % 10_000)
-}
-
-test "so do runs that are crowded with evictions" {
-  design = Design { columns: each(4, 7), column_cycles: each(1, 5), stall: each(0, 25, 100) }
-  expect List.filled_by(30, seed => check(draw_program(u32(seed)), design)).sum() > 100
-}
-
-test "so do crowded runs that have slots" {
-  design = Design { columns: each(4, 7), column_cycles: each(1, 5), stall: each(0, 25, 100) }
-  programs = List.filled_by(60, seed => draw_program(u32(seed), has_slots: true))
-  expect programs.sum(program => check(program, design)) > 100
-}
-
-test "so do many turns, whose loads often have places that tie" (
-  seed: u32,
-  columns: Crowded,
-  column_cycles: Quick,
-  stall: strip.Percent,
-) {
-  set_time_limit(120s)
-  _ = check(draw_turns(seed), Design { columns, column_cycles, stall })
-}
-
-fn until_a_second_load(events: [Event]) -> List<Event> {
-  var loaded = List<Special>()
-  for i, event in events {
-    :load(load) = event else continue
-    if loaded.has(load.special) { return events[..i] }
-    loaded.push(load.special)
-  }
-
-  events
-}
-
-test "being stale changes nothing until an instruction is loaded twice" (
-  seed: u32,
-  has_turns: Bool,
-  columns: Crowded,
-  column_cycles: Quick,
-) {
-  set_time_limit(120s)
-  program = if has_turns { draw_turns(seed) } else { draw_program(seed, has_slots: true) }
-  design = Design { columns, column_cycles, stall: 25 }
-  (_, events) = run_machine(program, design)
-  without = run_model(program, design, Int.max_value(), sees_stale: false)
-  expect until_a_second_load(events) == until_a_second_load(without.events)
-}
-
-test "a drawn program ends as it was meant to" (seed: u32, ending: Ending, has_slots: Bool) {
-  design = Design { columns: 0, column_cycles: 1, stall: 0 }
-  state = run_model(draw_program(seed, ending, has_slots), design, Int.max_value()).state
-  match ending {
-    :halt => expect state is :halted
-    :past_the_end | :wild_jump => expect state is :no_instruction(_)
-    :bad_load | :bad_store => expect state is :bad_address(_, _)
-  }
-}
-
-test "the widest strip and the slowest loads agree with the model" {
-  program = draw_program(u32(each(0..5)))
-  expect check(program, Design { columns: 64, column_cycles: 1, stall: 25 }) > 0
-  expect check(program, Design { columns: 64, column_cycles: 1_000_000_000, stall: 100 }) == 0
-}
-
-// A policy could keep every rule and still spend the whole day swapping.
-test "a steady workload settles, and then causes no more loads" (
-  seed: u32,
-  columns: Narrow,
-  is_quick: Bool,
-) {
-  set_time_limit(120s)
-  var rng = random.new(seed), source = "again:\n"
-  for _ in 0..=rng.below(12) {
-    source.add("{Special.all[rng.below(Special.all.size)].name} r1, r2, 0\n")
-  }
-
-  design = Design { columns, column_cycles: if is_quick { 1 } else { 100 }, stall: 25 }
-  var ran = Machine(assembler.assemble(source + "jump again"), design), events = List<Event>()
-  ran.run(100_000, edit events)
-  events.clear()
-  ran.run(200_000, edit events)
-  expect events == []
 }

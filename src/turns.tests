@@ -1,26 +1,12 @@
 // Work that comes in turns, on a strip that hasn't room for all of it.
 import random
 import ./assembler
-import ./instruction { Instruction }
 import ./machine { Event, Machine }
 import ./ranges { Quick }
 import ./runs { run_source }
 import ./sources { Turn, in_rounds }
 import ./special { Special }
 import ./strip { Design }
-
-// Most of these turns leave out every other instruction, so that many places evict no demand. Some
-// are over before a load would be.
-pub fn draw_turns(seed: u32) -> List<Instruction> {
-  var rng = random.new(seed), source = ""
-  for _ in 0..40 {
-    name = Special.all[rng.below(Special.all.size)].name
-    source.add(if rng.below(4) == 0 { "done\n" } else { "uses {name}\n" })
-    source.add("{name} r0, r0, 0\n".repeat(1 + rng.below([3, 40][rng.below(2)])))
-  }
-
-  assembler.assemble(source + "halt")
-}
 
 test "turns that don't repay their loads stop swapping every time" {
   (passes, pause, loads, cycles) = each((600, 0, 24, 2_737_250), (62, 100, 12, 2_780_364))

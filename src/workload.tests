@@ -1,7 +1,11 @@
 // Draws programs that use every kind of instruction. Generated lists are short, so a seed gives
 // loops that are long enough to cause loads.
 import random
+import ./assembler
 import ./instruction { Instruction, Opcode, Register }
+import ./model { run_model }
+import ./special { Special }
+import ./strip { Design }
 
 // Each of these ways to end comes after the last loop.
 pub type Ending = halt | past_the_end | wild_jump | bad_load | bad_store
@@ -20,6 +24,19 @@ pub fn draw_program(
   for _ in 0..8 { writer.add_loop() }
   writer.add_ending(ending)
   writer.program
+}
+
+// Most of these turns leave out every other instruction, so that many places evict no demand. Some
+// are over before a load would be.
+pub fn draw_turns(seed: u32) -> List<Instruction> {
+  var rng = random.new(seed), source = ""
+  for _ in 0..40 {
+    name = Special.all[rng.below(Special.all.size)].name
+    source.add(if rng.below(4) == 0 { "done\n" } else { "uses {name}\n" })
+    source.add("{name} r0, r0, 0\n".repeat(1 + rng.below([3, 40][rng.below(2)])))
+  }
+
+  assembler.assemble(source + "halt")
 }
 
 type Writer {
@@ -138,5 +155,15 @@ test "a few programs have every opcode and every register between them" {
   expect Opcode.all.all(opcode => drawn.any(each => each.opcode == opcode))
   for register in 0..16 {
     expect drawn.any(each => each.opcode.byte >= 0x80 and each.b == register)
+  }
+}
+
+test "a drawn program ends as it was meant to" (seed: u32, ending: Ending, has_slots: Bool) {
+  design = Design { columns: 0, column_cycles: 1, stall: 0 }
+  state = run_model(draw_program(seed, ending, has_slots), design, Int.max_value()).state
+  match ending {
+    :halt => expect state is :halted
+    :past_the_end | :wild_jump => expect state is :no_instruction(_)
+    :bad_load | :bad_store => expect state is :bad_address(_, _)
   }
 }
