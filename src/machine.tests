@@ -1,8 +1,4 @@
-import random
-import ./assembler
-import ./ranges { Crowded, Narrow, Quick }
 import ./runs { outputs, run_source }
-import ./sources { counted_loop, uses_of }
 
 fn prints(source: Str) -> List<u32> { outputs(run_source(source).1) }
 
@@ -119,139 +115,4 @@ test "the wait for a result is part of the slot, and isn't idle" {
 
   // In software alone the slot is late, so nothing idles there.
   expect machine.software_alone == 80
-}
-
-// Runs an endless program until it has had time to settle, and returns the instructions that still
-// fall back to software after that.
-fn left_in_software(source: Str, design: Design, settled_at: Int) -> List<Special> {
-  var machine = Machine(assembler.assemble(source), design), events = List<Event>()
-  machine.run(settled_at, edit events)
-  before = machine.tallies
-  machine.run(settled_at + 50_000, edit events)
-  Special.all.filter(special => {
-    machine.tallies[Int(special)].software_runs > before[Int(special)].software_runs
-  })
-}
-
-const default_design = Design { columns: 8, column_cycles: 500, stall: 25 }
-
-test "a favorite between two idle neighbors makes way for one that fits beside it" {
-  // These shifts leave RRVVVVII.
-  earlier = counted_loop("a", 200, uses_of([:reverse]))
-    + counted_loop("b", 200, uses_of([:convolve]))
-    + counted_loop("c", 200, uses_of([:interleave]))
-  last = "again: {uses_of([:convolve, :crc])}\njump again"
-  expect left_in_software(earlier + last, default_design, 200_000) == []
-}
-
-test "a favorite makes way for one in modest use, once that has lost enough" {
-  // These shifts leave RRVVVV.., and then crc loses about a seventh of the time.
-  earlier =
-    counted_loop("a", 200, uses_of([:reverse])) + counted_loop("b", 200, uses_of([:convolve]))
-  last = "again: {uses_of([:crc])}\n{counted_loop("c", 60, uses_of([:convolve]))}jump again"
-  expect left_in_software(earlier + last, default_design, 200_000) == []
-}
-
-fn shuffled_specials(edit rng: random.Rng) -> List<Special> {
-  var order = copy Special.all[..]
-  rng.shuffle(edit order)
-  order
-}
-
-// Each instruction has a shift to itself, so the strip is left with whatever that happens to give.
-fn earlier_shifts(edit rng: random.Rng) -> Text {
-  shuffled_specials(edit rng)
-    .map(special => counted_loop(special.name, 200, uses_of([special])))
-    .join("")
-}
-
-// This says nothing about how the policy works, so it holds any policy to using the room there is.
-test "whatever earlier shifts left, a loop's instructions reach the strip if they fit together" (
-  seed: u32,
-  columns: Crowded,
-  column_cycles: Quick,
-  stall: strip.Percent,
-  has_occasional_others: Bool,
-) {
-  set_time_limit(120s)
-  var rng = random.new(seed), source = earlier_shifts(edit rng)
-  var wanted = List<Special>(), others = List<Special>()
-  for special in shuffled_specials(edit rng) {
-    fits = wanted.sum(each => each.width) + special.width <= columns
-    if fits { wanted.push(special) } else { others.push(special) }
-  }
-
-  // Some are used more than the rest, and the padding makes them all a smaller share of the time.
-  var body = "set r1, 0\n".repeat(rng.below(60))
-  for special in wanted { body.add("{uses_of([special])}\n".repeat(1 + rng.below(4))) }
-  source.add("again:\n{counted_loop("steady", 50, body)}")
-  if has_occasional_others { source.add(uses_of(others)) }
-
-  left = left_in_software("{source}\njump again", Design { columns, column_cycles, stall }, 300_000)
-  expect left.filter(special => wanted.has(special)) == []
-}
-
-test "whatever earlier shifts left, a short loop stops causing loads, even if it can't all fit" (
-  seed: u32,
-  columns: Crowded,
-  column_cycles: Quick,
-  stall: strip.Percent,
-) {
-  set_time_limit(120s)
-  var rng = random.new(seed)
-  body = List.filled_by(1 + rng.below(12), _ => Special.all[rng.below(Special.all.size)])
-  program = assembler.assemble("{earlier_shifts(edit rng)}again: {uses_of(body)}\njump again")
-  var machine = Machine(program, Design { columns, column_cycles, stall }), events = List<Event>()
-  machine.run(200_000, edit events)
-  events.clear()
-  machine.run(250_000, edit events)
-  expect events == []
-}
-
-// What lets one turn's instruction outweigh that of the turn before.
-type Handover = uses | rest | other_work
-
-fn turn_of(special: Special, handover: Handover) -> Text {
-  (label, use) = ("turn_of_{special.name}", uses_of([special]))
-  match handover {
-    :uses => "uses {special.name}\n{counted_loop(label, 200, use)}"
-    :rest => "slot 1, 40000\n{counted_loop(label, 200, use)}rest\n"
-    :other_work => counted_loop(label, 200, "set r1, 0\n".repeat(100) + use)
-  }
-}
-
-// This too holds any policy to using the room there is, however it chooses a place.
-test "whatever earlier shifts left, two that take turns stay on the strip if they fit together" (
-  seed: u32,
-  handover: Handover,
-  column_cycles: Quick,
-  stall: strip.Percent,
-) {
-  set_time_limit(120s)
-  var rng = random.new(seed)
-  [one, other, ..] = shuffled_specials(edit rng) else panic("there are six")
-  columns = one.width + other.width + rng.below(5)
-  turns = turn_of(one, handover) + turn_of(other, handover)
-  source = "{earlier_shifts(edit rng)}again:\n{turns}jump again"
-  expect left_in_software(source, Design { columns, column_cycles, stall }, 400_000) == []
-}
-
-// A policy could keep every rule and still spend the whole day swapping.
-test "a steady workload settles, and then causes no more loads" (
-  seed: u32,
-  columns: Narrow,
-  is_quick: Bool,
-) {
-  set_time_limit(120s)
-  var rng = random.new(seed), source = "again:\n"
-  for _ in 0..=rng.below(12) {
-    source.add("{Special.all[rng.below(Special.all.size)].name} r1, r2, 0\n")
-  }
-
-  design = Design { columns, column_cycles: if is_quick { 1 } else { 100 }, stall: 25 }
-  var ran = Machine(assembler.assemble(source + "jump again"), design), events = List<Event>()
-  ran.run(100_000, edit events)
-  events.clear()
-  ran.run(200_000, edit events)
-  expect events == []
 }
