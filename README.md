@@ -207,7 +207,7 @@ Other tests cover:
 - That two instructions whose turns end as their loads do run faster than in software alone, over 100 rounds, and that one whose loads never pay off is soon rarely loaded.
 - That a run with no wasted load prints just what it would without learning, for the demo and one other run.
 - The figures on this page for the demos' frames and the short slot, and that the frames of demo/paced.s keep their pace.
-- That programs with no `rest` print what they did before there was one, for the demo and the reports in src/turn_reports.tests and src/slot_reports.tests.
+- That programs with no `rest` print what they did before there was one, for the demo and the reports in src/learning_reports.tests, src/slot_reports.tests and src/uses_reports.tests.
 - That a million of the longest rests finish quickly. slow/clock.sh, which is run by hand, checks that a run stops with its summary when the clock is full.
 - That every line of a drawn source is read, and counted once, whether it ends in LF, CR LF or CR.
 - The format, the assembler, the options and the messages.

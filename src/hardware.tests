@@ -49,7 +49,7 @@ test "each circuit matches its description" (special: Special, a: u32, b: u32) {
   expect compute(special, x, y) == plain(special, x, y)
 }
 
-test "examples worked by hand" {
+test "the circuits give the results that were worked by hand" {
   expect compute(:interleave, 0xabcd_ffff, 0x1234_00ff) == 0x5555_ffff
   expect compute(:reverse, 0b001, 29) == 0b100
   expect compute(:distance, 0xffff_ffff, 1) == 31

@@ -294,7 +294,7 @@ test "a drawn run prints the model's history and summary" (
   })
 }
 
-test "so does a run that's stopped at any cycle of a load" with scenarios {
+test "a run that's stopped at any cycle of a load prints the model's report" with scenarios {
   // The loop keeps a crc's result on its way while interleave loads. The padding has that load
   // finish at each cycle of the loop in turn.
   padding = "set r3, 0\n".repeat(each(0..5))
@@ -307,7 +307,7 @@ test "so does a run that's stopped at any cycle of a load" with scenarios {
   })
 }
 
-test "so does a run of several slices, with a load that spans two of them" with scenarios {
+test "a run with a load that spans two slices prints the model's report" with scenarios {
   program = assembler.assemble(
     "again: crc r1, r1, 1\nout r1\n" + "crc r2, r2, 1\n".repeat(99) + "jump again"
   )
@@ -316,7 +316,7 @@ test "so does a run of several slices, with a load that spans two of them" with 
   with_command(() => expect_as_modeled(program, design, 2 * slice_cycles + 100))
 }
 
-test "so does a run whose load finishes just after a slice, with a result on its way"
+test "a load that ends just after a slice, with a result on its way, is printed as modeled"
     with scenarios {
   // The load of interleave finishes 382 cycles after the delay.
   delay = "set r3, {(slice_cycles - 382) / 2}\nwait: sub r3, r3, 1\nbne r3, r0, wait\n"

@@ -146,7 +146,7 @@ test "a favorite that's left out has no demand, until it's named again" {
   expect policy.choose_column(built, :crc) is none
 }
 
-test "nor does it keep its room when the strip is packed" {
+test "one that's left out doesn't keep its room when the strip is packed" {
   built = after_crcs(strip_with(8, [(:interleave, 0), (:convolve, 2)]), 4)
   var policy = policy_after(built, [(:convolve, 100), (:interleave, 100), (:crc, 4)])
   expect policy.choose_column(built, :crc) is none

@@ -1,6 +1,6 @@
 // The whole report that the command prints for programs that rest.
-import server/scenarios { run_command }
-import ./command { expect_report, with_command }
+import server/scenarios
+import ./command { expect_report }
 
 test "a frame that rests keeps its pace" with scenarios {
   program = """
@@ -288,86 +288,4 @@ test "a rest that's been fetched is finished past --max-cycles" with scenarios {
     4,
     "the program hadn't halted by --max-cycles",
   )
-}
-
-// On 4 columns, crc has lost enough for a load by the time of its one use in each short slot.
-fn frames_with_a_short_slot(frames: Int, uses_line: Str) -> Text {
-  """
-            set r14, {frames}
-    f:      rest
-            slot 1, 400
-            {uses_line}
-            crc r2, r2, r14
-            rest
-            slot 2, 300000
-            set r3, 1000
-    a:      crc r2, r2, r3
-            sub r3, r3, 1
-            bne r3, r0, a
-            set r3, 1000
-    b:      convolve r4, r3, 1
-            sub r3, r3, 1
-            bne r3, r0, b
-            set r3, 100
-    c:      crc r2, r2, r3
-            sub r3, r3, 1
-            bne r3, r0, c
-            sub r14, r14, 1
-            bne r14, r0, f
-            rest
-            halt
-    """
-}
-
-test "a bare uses keeps a load's stall out of a short slot" with scenarios {
-  program = frames_with_a_short_slot(3, "uses")
-  expected = """
-            cycle  strip  event
-            2,804  cccc   load crc (lost 2,013, costs 2,000)
-            4,804  CCCC   crc is ready
-           37,009  ....   evict crc
-           37,009  vvvv   load convolve (lost 23,902, costs 2,000)
-           39,009  VVVV   convolve is ready
-          300,804  ....   evict convolve
-          300,804  cccc   load crc (lost 3,333, costs 2,000)
-          302,804  CCCC   crc is ready
-          337,421  ....   evict crc
-          337,421  vvvv   load convolve (lost 25,726, costs 2,000)
-          339,421  VVVV   convolve is ready
-          601,204  ....   evict convolve
-          601,204  cccc   load crc (lost 3,333, costs 2,000)
-          603,204  CCCC   crc is ready
-          630,429  ....   evict crc
-          630,429  vvvv   load convolve (lost 19,342, costs 2,000)
-          632,429  VVVV   convolve is ready
-
-    instruction   loads  in hardware  in software  cycles lost
-    I interleave      0            0            0            0
-    R reverse         0            0            0            0
-    D distance        0            0            0            0
-    S saturate        0            0            0            0
-    V convolve        3        1,080        1,920       72,960
-    C crc             3        2,826          477       15,741
-
-    slot  count  late   worst  late alone  worst alone
-       1      3     0      40           0           40
-       2      3     0  43,993           0       88,006
-
-    software alone  901,203  cycles
-    with the strip  901,203  cycles, 3,000 of them stalled by loads and 776,175 idle
-    time saved            0  cycles (0.0%)
-    """
-  expect_report(program, "--source --columns 4", expected)
-}
-
-test "without it, that slot is late in every frame but the first" with scenarios {
-  (uses_line, exit_code, row) = each(
-    ("", 5, "   1    100    99     539           0           39"),
-    ("uses", 0, "   1    100     0      40           0           40"),
-  )
-  with_command(() => {
-    source = frames_with_a_short_slot(100, uses_line)
-    ended = run_command("run - --source --columns 4", input: source)
-    expect ended.exit_code == exit_code and ended.stdout.lines().has(row)
-  })
 }

@@ -1,4 +1,4 @@
-// The whole report that the command prints for work that comes in turns.
+// The whole report that the command prints as the strip learns from wasted loads.
 import server/scenarios
 import ./command { bytes_of, expect_report }
 import ./sources { Turn, in_rounds }
@@ -184,7 +184,7 @@ test "a load that saves one run less than twice its time is wasted" with scenari
   expect_report(bytes_of(in_rounds(1, turns)), "--columns 4 --column-cycles 33", expected)
 }
 
-test "a load that saves exactly twice its time isn't" with scenarios {
+test "a load that saves exactly twice its time isn't wasted" with scenarios {
   turns = [
     Turn { specials: [:crc], passes: 15 },
     Turn { specials: [:convolve], passes: 40 },

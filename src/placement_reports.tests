@@ -66,7 +66,8 @@ test "two instructions that fit together settle, in place of one that's idle" wi
   expect_report(program, "--source", expected, 5, "4 slots were late")
 }
 
-test "so they do with no uses, where other work lets their demand fade" with scenarios {
+test "two that fit together settle with no uses, where other work lets their demand fade"
+    with scenarios {
   program = """
             set r3, 100
     w:      interleave r4, r3, 1
