@@ -153,6 +153,13 @@ test "bad input is refused before anything is printed" with scenarios {
   })
 }
 
+test "a program whose last instruction is incomplete is refused before it runs" with scenarios {
+  bytes: List<u8> = [2, 0, 0, 0, 1, 0, 0, 0, 1, 0, 0, 0, 0, 0, 0]
+  with_command(() => {
+    expect run_command("run -", input: bytes) == refusal("the instruction at byte 8 is incomplete")
+  })
+}
+
 test "with --source, a program's text runs as its bytes do" with scenarios {
   source = "crc r1, r1, 1\n".repeat(5) + "out r1\nhalt"
   with_program(source, () => {

@@ -1,4 +1,4 @@
-// The whole report that the command prints where an instruction comes back beside an idle one.
+// The whole report that the command prints for where a load goes, and what it evicts.
 import server/scenarios
 import ./command { expect_report }
 import ./sources { counted_loop }
@@ -248,4 +248,91 @@ test "a stale instruction keeps its demand" with scenarios {
     time saved      1,951  cycles (39.1%)
     """
   expect_report(program, "--source --column-cycles 20", expected)
+}
+
+test "a favorite is moved aside when packing the strip makes room" with scenarios {
+  program = """
+            set r3, 100
+    a:      reverse r4, r3, 1
+            sub r3, r3, 1
+            bne r3, r0, a
+            set r3, 100
+    b:      interleave r4, r3, 1
+            sub r3, r3, 1
+            bne r3, r0, b
+            set r14, 40
+    c:      set r3, 50
+    d:      reverse r4, r3, 1
+            distance r5, r3, 1
+            sub r3, r3, 1
+            bne r3, r0, d
+            crc r2, r2, r14
+            sub r14, r14, 1
+            bne r14, r0, c
+            out r2
+            halt
+    """
+  expected = """
+            cycle  strip      event
+               57  rr.......  load reverse (lost 48, costs 40)
+               97  RR.......  reverse is ready
+              476  RRii.....  load interleave (lost 56, costs 40)
+              516  RRII.....  interleave is ready
+              902  RRIIddd..  load distance (lost 60, costs 60)
+              962  RRIIDDD..  distance is ready
+            8,127  RR..DDD..  evict interleave
+            8,127  RR.......  evict distance
+            8,127  RRcccc...  load crc (lost 957, costs 80)
+            8,207  RRCCCC...  crc is ready
+            8,279  RRCCCCddd  load distance (lost 60, costs 60)
+            8,339  RRCCCCDDD  distance is ready
+           10,356  RRCCCCDDD  out 0x0050f743
+
+    instruction   loads  in hardware  in software  cycles lost
+    I interleave      1           97            3           84
+    R reverse         1        2,096            4           96
+    D distance        2        1,984           16          192
+    S saturate        0            0            0            0
+    V convolve        0            0            0            0
+    C crc             1           10           30          990
+
+    software alone  93,645  cycles
+    with the strip  10,358  cycles, 70 of them stalled by loads
+    time saved      83,287  cycles (88.9%)
+    """
+  expect_report(program, "--source --columns 9 --column-cycles 20", expected)
+}
+
+test "a load waits for the last result of a busy victim" with scenarios {
+  program = """
+            convolve r0, r0, 1
+            crc r0, r0, 1
+            crc r0, r0, 1           ; its result is still on its way
+            uses convolve
+            convolve r1, r0, 1
+            out 1
+            halt
+    """
+  expected = """
+            cycle  strip  event
+               80  cccc   load crc (lost 33, costs 4)
+               84  CCCC   crc is ready
+               89  ....   evict crc
+               89  vvvv   load convolve (lost 38, costs 4)
+               93  VVVV   convolve is ready
+               94  VVVV   out 0x00000001
+
+    instruction   loads  in hardware  in software  cycles lost
+    I interleave      0            0            0            0
+    R reverse         0            0            0            0
+    D distance        0            0            0            0
+    S saturate        0            0            0            0
+    V convolve        1            1            1           38
+    C crc             1            1            1           33
+
+    software alone  163  cycles
+    with the strip   97  cycles, 8 of them stalled by loads
+    time saved       66  cycles (40.5%)
+    """
+  expect_report(program, "--source --columns 4 --column-cycles 1 --stall 100", expected)
 }

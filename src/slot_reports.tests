@@ -139,3 +139,78 @@ test "a slot that's open at a fault ends there, and uses ignores its other bits"
     "instruction 6 used address 65536, which is outside memory",
   )
 }
+
+test "a load and a slot both end after the halt, while the last result is on its way"
+    with scenarios {
+  program = "slot 2, 384\n"
+    + "crc r1, r0, 1\n".repeat(7)
+    + "interleave r2, r0, 1\n".repeat(3)
+    + "set r3, 0\n".repeat(23)
+    + "crc r1, r0, 1\nhalt\n"
+  expected = """
+            cycle  strip   event
+              153  cccc..  load crc (lost 132, costs 112)
+              265  CCCC..  crc is ready
+              327  CCCCii  load interleave (lost 56, costs 56)
+              383  CCCCII  interleave is ready
+              385  CCCCII  slot 2 is late (took 385, deadline 384, lost 315, stalled 0)
+
+    instruction   loads  in hardware  in software  cycles lost
+    I interleave      1            0            3           84
+    R reverse         0            0            0            0
+    D distance        0            0            0            0
+    S saturate        0            0            0            0
+    V convolve        0            0            0            0
+    C crc             1            1            7          231
+
+    slot  count  late  worst  late alone  worst alone
+       2      1     1    385           1          419
+
+    software alone  419  cycles
+    with the strip  385  cycles, 0 of them stalled by loads
+    time saved       34  cycles (8.1%)
+    """
+  expect_report(
+    program,
+    "--source --columns 6 --column-cycles 28 --stall 0",
+    expected,
+    5,
+    "1 slot was late",
+  )
+}
+
+test "a slot that's open at --max-cycles has its share of a long load" with scenarios {
+  program = """
+            slot 3, 70000
+    again:  crc r1, r1, 1
+            jump again
+    """
+  expected = """
+            cycle  strip  event
+           47,308  cccc   load crc (lost 40,029, costs 40,000)
+           87,308  CCCC   crc is ready
+          100,003  CCCC   slot 3 is late (took 100,003, deadline 70,000, lost 65,439, stalled 10,000)
+
+    instruction   loads  in hardware  in software  cycles lost
+    I interleave      0            0            0            0
+    R reverse         0            0            0            0
+    D distance        0            0            0            0
+    S saturate        0            0            0            0
+    V convolve        0            0            0            0
+    C crc             1        2,533        1,983       65,439
+
+    slot  count  late    worst  late alone  worst alone
+       3      1     1  100,003           1      176,125
+
+    software alone  176,125  cycles
+    with the strip  100,003  cycles, 10,000 of them stalled by loads
+    time saved       76,122  cycles (43.2%)
+    """
+  expect_report(
+    program,
+    "--source --columns 4 --column-cycles 10000 --max-cycles 100000",
+    expected,
+    4,
+    "the program hadn't halted by --max-cycles",
+  )
+}
