@@ -271,10 +271,13 @@ inline fn Machine.step(edit self, edit events: List<Event>) {
     }
   }
 
-  claim changed_by_the_rules(old @strip, @strip, old @now)
-  claim learned_by_the_rules(old self, self)
+  claim strip.kept_in_place(old @strip, @strip)
+  claim strip.loaded_only_when_due(old @strip, @strip, old @now)
+  claim strip.evicted_only_when_finished(old @strip, @strip)
+  claim strip.evicted_only_without_room(old @strip, @strip)
+  claim every each: Special { strip.has_learned(old @strip, @strip, each) }
+  claim credited_only_own_runs(old self, self)
   claim loaded_only_if_named(old self, self)
-  claim evicted_only_without_room(old @strip, @strip)
 
   claim (old events).is_prefix_of(events)
   claim @slots.overruns() == (old @slots).overruns() + late_slots_in(events[(old events).size..])
@@ -374,10 +377,13 @@ fn Machine.run_special(
   edit events: List<Event>,
 ) {
   claim took_its_time(old self, self, special, d, old @now)
-  claim changed_by_the_rules(old @strip, @strip, old @now)
-  claim learned_by_the_rules(old self, self)
+  claim strip.kept_in_place(old @strip, @strip)
+  claim strip.loaded_only_when_due(old @strip, @strip, old @now)
+  claim strip.evicted_only_when_finished(old @strip, @strip)
+  claim strip.evicted_only_without_room(old @strip, @strip)
+  claim every each: Special { strip.has_learned(old @strip, @strip, each) }
+  claim credited_only_own_runs(old self, self)
   claim loaded_only_if_named(old self, self)
-  claim evicted_only_without_room(old @strip, @strip)
 
   // A load is considered before the use and not after it, since it may never be wanted again.
   @policy.note_use(special, @now)
@@ -403,7 +409,8 @@ fn Machine.run_special(
   @software_alone += special.software_cycles
 }
 
-// Whether a special instruction that could start at `starts_at` was timed by the rules.
+// Whether a special instruction that could start at `starts_at` started on time, ran in the right
+// place, and has its result awaited.
 spec fn took_its_time(
   was: Machine,
   is_now: Machine,
@@ -436,32 +443,6 @@ spec fn took_its_time(
   is_on_time and is_in_place and is_awaited
 }
 
-// Whether all that became of the strip, in a step that began at `now`, is allowed. The strip's own
-// claims are about calls of its methods, so they don't stop the processor from replacing it.
-spec fn changed_by_the_rules(was: Strip, is_now: Strip, now: Int) -> Bool {
-  every each: Special {
-    match (was.units[Int(each)], is_now.units[Int(each)]) {
-      (none, none) => true
-      (some(before), some(after)) => after.column == before.column
-        and after.ready_at == before.ready_at
-        and after.busy_until >= before.busy_until
-
-      // It arrives only once it has lost its need, and then its load takes its time.
-      (none, some(loaded)) => was.lost[Int(each)]
-          >= was.need[Int(each)]
-          >= each.width * was.design.column_cycles
-        and load_began_at(was, each, loaded) >= now
-
-      // It leaves only for a new load, which begins once it's neither loading nor busy.
-      (some(evicted), none) => any other in Special.all {
-        was.units[Int(other)] is none
-          and is_now.units[Int(other)] is some(loaded)
-          and load_began_at(was, other, loaded) >= max(evicted.ready_at, evicted.busy_until)
-      }
-    }
-  }
-}
-
 // Whether a step began no load for an instruction that the program had left out.
 spec fn loaded_only_if_named(was: Machine, is_now: Machine) -> Bool {
   every each: Special {
@@ -471,27 +452,13 @@ spec fn loaded_only_if_named(was: Machine, is_now: Machine) -> Bool {
   }
 }
 
-// Whether a step evicted nothing for a load that had enough adjacent free columns.
-spec fn evicted_only_without_room(was: Strip, is_now: Strip) -> Bool {
-  every loaded: Special, other: Special {
-    has_arrived = was.units[Int(loaded)] is none and is_now.units[Int(loaded)] is not none
-    has_left = was.units[Int(other)] is not none and is_now.units[Int(other)] is none
-    if has_arrived and has_left { not was.has_room(loaded) }
-  }
-}
-
-spec fn load_began_at(on: Strip, special: Special, unit: strip.Unit) -> Int {
-  unit.ready_at - special.width * on.design.column_cycles
-}
-
-// Whether a step changed each need as it should, and credited each circuit with just its own runs.
-spec fn learned_by_the_rules(was: Machine, is_now: Machine) -> Bool {
+// Whether a step credited each circuit with what its own runs saved, and nothing else.
+spec fn credited_only_own_runs(was: Machine, is_now: Machine) -> Bool {
   every each: Special {
     runs = is_now.tallies[Int(each)].hardware_runs - was.tallies[Int(each)].hardware_runs
     saved_before = was.strip.units[Int(each)]?.saved else 0
-    strip.has_learned(was.strip, is_now.strip, each)
-      and if is_now.strip.units[Int(each)] is some(unit) {
-        unit.saved == saved_before + runs * (each.software_cycles - each.latency)
-      }
+    if is_now.strip.units[Int(each)] is some(unit) {
+      unit.saved == saved_before + runs * (each.software_cycles - each.latency)
+    }
   }
 }

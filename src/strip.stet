@@ -349,3 +349,51 @@ pub spec fn has_learned(was: Strip, is_now: Strip, special: Special) -> Bool {
     after == before
   }
 }
+
+// The rest of this file says what one step of the processor may do to the strip. The claims above
+// are about calls of the strip's methods, so they don't stop the processor from replacing it.
+
+// Whether each circuit that stayed on the strip is as it was, or else just busy for longer.
+pub spec fn kept_in_place(was: Strip, is_now: Strip) -> Bool {
+  every each: Special {
+    (before, after) = (was.units[Int(each)], is_now.units[Int(each)])
+    if before is not none and after is not none { has_stayed(before, after) }
+  }
+}
+
+// Whether each circuit that arrived had lost its need, and has its load's whole time after `now`.
+pub spec fn loaded_only_when_due(was: Strip, is_now: Strip, now: Int) -> Bool {
+  every each: Special {
+    if was.units[Int(each)] is none and is_now.units[Int(each)] is some(loaded) {
+      was.lost[Int(each)] >= was.need[Int(each)] >= each.width * was.design.column_cycles
+        and load_began_at(was, each, loaded) >= now
+    }
+  }
+}
+
+// Whether each circuit that left did so for a new load, which began once it was neither loading nor
+// busy.
+pub spec fn evicted_only_when_finished(was: Strip, is_now: Strip) -> Bool {
+  every each: Special {
+    if was.units[Int(each)] is some(evicted) and is_now.units[Int(each)] is none {
+      any other in Special.all {
+        was.units[Int(other)] is none
+          and is_now.units[Int(other)] is some(loaded)
+          and load_began_at(was, other, loaded) >= max(evicted.ready_at, evicted.busy_until)
+      }
+    }
+  }
+}
+
+// Whether nothing was evicted for a load that had enough adjacent free columns.
+pub spec fn evicted_only_without_room(was: Strip, is_now: Strip) -> Bool {
+  every loaded: Special, other: Special {
+    has_arrived = was.units[Int(loaded)] is none and is_now.units[Int(loaded)] is not none
+    has_left = was.units[Int(other)] is not none and is_now.units[Int(other)] is none
+    if has_arrived and has_left { not was.has_room(loaded) }
+  }
+}
+
+spec fn load_began_at(on: Strip, special: Special, unit: Unit) -> Int {
+  unit.ready_at - special.width * on.design.column_cycles
+}
