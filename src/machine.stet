@@ -1,12 +1,17 @@
-// The processor. An ordinary instruction takes one cycle. So does one that runs on the strip, but
-// its result comes later, and any instruction that names that register waits for it.
+// The processor, and its two clocks: one for the run with the strip, and one for software alone.
+//
+// An instruction first waits for any result that's on its way to a register that it names. Then:
+// - An ordinary instruction takes one cycle. `slot` and `done` wait for every result before theirs.
+// - `rest` does as `done` does, and then idles until the deadline of the slot that it ended.
+// - A special instruction may first begin its own load, and stall for that. On the strip it takes
+//   one cycle, and its result comes later. In software it takes as long as its routine.
 import ./alu
-import ./instruction { Instruction, register_count }
+import ./instruction { Instruction, Register, register_count }
 import ./plain { Plain }
 import ./policy { Policy }
 import ./slot_log { Timed }
 import ./slots { Late, Slots, Totals }
-import ./special { Special, all_specials, special_count }
+import ./special { Group, Special, all_specials, special_count }
 import ./strip { Design, Load, Strip }
 
 pub const memory_words = 1 << 16
@@ -290,64 +295,122 @@ inline fn Machine.step(edit self, edit events: List<Event>) {
   }
 
   Instruction { opcode, d, a, b, number } = current
-  if @now < @quiet_at {
-    @now = max(max(@now, @value_at[d]), max(@value_at[a], @value_at[b]))
-  }
-
-  left = @registers[a]
-  operand = @registers[b] +% number
+  @wait_for_registers(d, a, b)
+  (left, right) = (@registers[a], @registers[b])
+  operand = right +% number
   @next = index + 1
 
+  // Each `run_` method moves both clocks on by all the time that its instruction takes.
   match opcode {
-    :halt => @state = :halted
-    :out => {
-      events.push(:output(@now, operand))
-      @progress = proof_only(Progress { ..@progress, printed: @progress.printed + [operand] })
-    }
-    :set => @registers[d] = operand
+    :halt => @run_stop(:halted)
+    :out => @run_out(operand, edit events)
+    :set => @run_set(d, operand)
     :load | :store => {
       address = left +% operand
       if address >= memory_words {
-        @state = :bad_address(index, address)
+        @run_stop(:bad_address(index, address))
       } else if opcode is :load {
-        @registers[d] = @memory[address]
+        @run_set(d, @memory[address])
       } else {
-        @memory[address] = @registers[d]
+        @run_store(address, @registers[d])
       }
     }
-    :slot => {
-      @end_slot(edit events)
-      @slots.begin(d, operand, @totals())
+    :slot => @run_slot(d, operand, edit events)
+    :done => @run_done(edit events)
+    :rest => @run_rest(edit events)
+    :uses => @run_uses(number)
+    :add => @run_set(d, alu.apply(:add, left, operand))
+    :sub => @run_set(d, alu.apply(:sub, left, operand))
+    :mul => @run_set(d, alu.apply(:mul, left, operand))
+    :bit_and => @run_set(d, alu.apply(:bit_and, left, operand))
+    :bit_or => @run_set(d, alu.apply(:bit_or, left, operand))
+    :xor => @run_set(d, alu.apply(:xor, left, operand))
+    :shl => @run_set(d, alu.apply(:shl, left, operand))
+    :shr => @run_set(d, alu.apply(:shr, left, operand))
+    :sar => @run_set(d, alu.apply(:sar, left, operand))
+    :jump => @run_branch(true, operand)
+    :call => {
+      @next = operand
+      @run_set(d, u32.wrap(index + 1))
     }
-    :done => @end_slot(edit events)
-    :rest => @rest(edit events)
-    :uses => @policy.name(number)
-    :add => @registers[d] = alu.apply(:add, left, operand)
-    :sub => @registers[d] = alu.apply(:sub, left, operand)
-    :mul => @registers[d] = alu.apply(:mul, left, operand)
-    :bit_and => @registers[d] = alu.apply(:bit_and, left, operand)
-    :bit_or => @registers[d] = alu.apply(:bit_or, left, operand)
-    :xor => @registers[d] = alu.apply(:xor, left, operand)
-    :shl => @registers[d] = alu.apply(:shl, left, operand)
-    :shr => @registers[d] = alu.apply(:shr, left, operand)
-    :sar => @registers[d] = alu.apply(:sar, left, operand)
-    :jump => @next = operand
-    :call => (@registers[d], @next) = (u32.wrap(index + 1), operand)
-    :beq => if left == @registers[b] { @next = number }
-    :bne => if left != @registers[b] { @next = number }
-    :blt => if left < @registers[b] { @next = number }
-    :bge => if left >= @registers[b] { @next = number }
-    :interleave => return @run_special(:interleave, d, left, operand, edit events)
-    :reverse => return @run_special(:reverse, d, left, operand, edit events)
-    :distance => return @run_special(:distance, d, left, operand, edit events)
-    :saturate => return @run_special(:saturate, d, left, operand, edit events)
-    :convolve => return @run_special(:convolve, d, left, operand, edit events)
-    :crc => return @run_special(:crc, d, left, operand, edit events)
+    :beq => @run_branch(left == right, number)
+    :bne => @run_branch(left != right, number)
+    :blt => @run_branch(left < right, number)
+    :bge => @run_branch(left >= right, number)
+    :interleave => @run_special(:interleave, d, left, operand, edit events)
+    :reverse => @run_special(:reverse, d, left, operand, edit events)
+    :distance => @run_special(:distance, d, left, operand, edit events)
+    :saturate => @run_special(:saturate, d, left, operand, edit events)
+    :convolve => @run_special(:convolve, d, left, operand, edit events)
+    :crc => @run_special(:crc, d, left, operand, edit events)
   }
+}
 
-  @registers[0] = 0
+inline fn Machine.wait_for_registers(edit self, d: Register, a: Register, b: Register) {
+  // No register's value comes later than `quiet_at`, so from then on there's nothing to wait for.
+  // That's the usual case, and one comparison is quicker than looking up three registers.
+  if @now >= @quiet_at { return }
+  @now = max(max(@now, @value_at[d]), max(@value_at[a], @value_at[b]))
+}
+
+inline fn Machine.take_one_cycle(edit self) {
   @now += 1
   @software_alone += 1
+}
+
+inline fn Machine.run_stop(edit self, state: State) {
+  @state = state
+  @take_one_cycle()
+}
+
+inline fn Machine.run_out(edit self, value: u32, edit events: List<Event>) {
+  events.push(:output(@now, value))
+  @progress = proof_only(Progress { ..@progress, printed: @progress.printed + [value] })
+  @take_one_cycle()
+}
+
+inline fn Machine.run_set(edit self, d: Register, value: u32) {
+  @registers[d] = value
+  @registers[0] = 0
+  @take_one_cycle()
+}
+
+inline fn Machine.run_store(edit self, address: u32, value: u32) {
+  @memory[address] = value
+  @take_one_cycle()
+}
+
+inline fn Machine.run_branch(edit self, is_taken: Bool, target: u32) {
+  if is_taken { @next = target }
+  @take_one_cycle()
+}
+
+inline fn Machine.run_uses(edit self, named: Group) {
+  @policy.name(named)
+  @take_one_cycle()
+}
+
+inline fn Machine.run_slot(edit self, kind: slots.Kind, deadline: u32, edit events: List<Event>) {
+  @end_slot(edit events)
+  @slots.begin(kind, deadline, @totals())
+  @take_one_cycle()
+}
+
+inline fn Machine.run_done(edit self, edit events: List<Event>) {
+  @end_slot(edit events)
+  @take_one_cycle()
+}
+
+// Does as `done` does, and then idles until that slot's deadline, by each of the two clocks.
+fn Machine.run_rest(edit self, edit events: List<Event>) {
+  (due_at, due_alone_at) = (@slots.with_strip.due_at(), @slots.alone.due_at())
+  @run_done(edit events)
+  if due_at is some(at) and at > @now {
+    @idle += at - @now
+    @now = at
+  }
+
+  if due_alone_at is some(at) and at > @software_alone { @software_alone = at }
 }
 
 // Waits until every result is out, ends any open slot, and names every instruction again.
@@ -357,21 +420,10 @@ fn Machine.end_slot(edit self, edit events: List<Event>) {
   @policy.name(all_specials)
 }
 
-// Ends any open slot, and idles until its deadline, on the strip's clock and for software alone.
-// Its own cycle comes first, but `step` adds that to both clocks.
-fn Machine.rest(edit self, edit events: List<Event>) {
-  idle = @slots.with_strip.time_left(@cycles() + 1)
-  idle_alone = @slots.alone.time_left(@software_alone + 1)
-  @end_slot(edit events)
-  @idle += idle
-  @now += idle
-  @software_alone += idle_alone
-}
-
 fn Machine.run_special(
   edit self,
   special: Special,
-  d: instruction.Register,
+  d: Register,
   a: u32,
   b: u32,
   edit events: List<Event>,

@@ -38,12 +38,8 @@ pub spec fn Timesheet.log(self) -> SlotLog {
   }
 }
 
-// The cycles from now until the open slot's deadline. There are none if that has come, or if no
-// slot is open.
-pub fn Timesheet.time_left(self, now: Int) -> Int {
-  slot = @open else return 0
-  max(slot.began_at + slot.deadline - now, 0)
-}
+// When the open slot's deadline comes, if a slot is open.
+pub fn Timesheet.due_at(self) -> Int? { @open.map(slot => slot.began_at + slot.deadline) }
 
 fn Timesheet.begin(edit self, kind: Kind, deadline: u32, now: Int) {
   @open = OpenSlot { kind, deadline, began_at: now }
