@@ -168,55 +168,10 @@ inline fn Machine.step(edit self, edit events: List<Event>) {
   // The clock never goes back, and no result that's on its way drops out of the run's time.
   claim @now >= old @now and @quiet_at >= old @quiet_at
 
-  // An instruction waits for the registers that it names, and no longer, except that `slot`, `done`
-  // and `rest` wait for every result. Then it takes its time.
-  claim if @program.get(old @next) is some(current) {
-    Instruction { opcode, d, a, b, .. } = current
-    starts_at = if opcode is :slot | :done | :rest {
-      max(old @now, old @quiet_at)
-    } else {
-      max(max(old @now, old @value_at[d]), max(old @value_at[a], old @value_at[b]))
-    }
-
-    if plain.special_of(opcode) is some(special) {
-      took_its_time(old self, self, special, d, starts_at)
-    } else if opcode is :rest {
-      @now == (old @slots).with_strip.log().rested_until(starts_at + 1)
-        and @idle == old @idle + @now - (starts_at + 1)
-        and @value_at == old @value_at
-    } else {
-      @now == starts_at + 1 and @value_at == old @value_at
-    }
-  }
-
-  // After a `rest` that ends a slot, nothing starts before its deadline, and nothing idles beyond
-  // it. No other step idles at all.
-  claim if @program.get(old @next)?.opcode is some(:rest)
-      and (old @slots).with_strip.open is some(slot) {
-    due_at = slot.began_at + slot.deadline
-    @now >= due_at and (@idle == old @idle or (@idle > old @idle and @now == due_at))
-  } else {
-    @idle == old @idle
-  }
-
-  // A rest loads and evicts nothing, and its cycles are neither lost nor stalled.
-  claim if @program.get(old @next)?.opcode is some(:rest) {
-    @strip.units == old @strip.units
-      and @strip.lost == old @strip.lost
-      and @tallies == old @tallies
-      and @stalled == old @stalled
-  }
-
-  // Only `slot`, `done` and `rest` end or begin a slot, and they do it once every result is out.
-  claim {
-    (log, at) = ((old @slots).with_strip.log(), max(old @now, old @quiet_at))
-    @slots.with_strip.log() == match @program.get(old @next) {
-      some(Instruction { opcode: :slot, d, b, number, .. }) =>
-        log.after_begin(d, old @registers[b] +% number, at)
-      some(Instruction { opcode: :done | :rest, .. }) => log.after_end(at)
-      else => log
-    }
-  }
+  claim waited_and_took_its_time(old self, self)
+  claim idled_only_until_deadline(old self, self)
+  claim rested_without_loading(old self, self)
+  claim marked_slots_once_quiet(old self, self)
 
   claim strip.kept_in_place(old @strip, @strip)
   claim strip.loaded_only_when_due(old @strip, @strip, old @now)

@@ -61,6 +61,62 @@ spec fn late_slots_in(events: [Event]) -> [Timed] {
   events.flat_map(event => if event is :late(late) { [late.slot.timed()] } else { [] })
 }
 
+// The rest of this file is about one step, from the machine as it `was` to how it `is_now`.
+
+// Whether the instruction waited for the registers that it names, and no longer, except that
+// `slot`, `done` and `rest` wait for every result, and then took its time.
+spec fn waited_and_took_its_time(was: Machine, is_now: Machine) -> Bool {
+  some(Instruction { opcode, d, a, b, .. }) = was.program.get(was.next) else return true
+  starts_at = if opcode is :slot | :done | :rest {
+    max(was.now, was.quiet_at)
+  } else {
+    max(max(was.now, was.value_at[d]), max(was.value_at[a], was.value_at[b]))
+  }
+
+  if plain.special_of(opcode) is some(special) {
+    took_its_time(was, is_now, special, d, starts_at)
+  } else if opcode is :rest {
+    is_now.now == was.slots.with_strip.log().rested_until(starts_at + 1)
+      and is_now.idle == was.idle + is_now.now - (starts_at + 1)
+      and is_now.value_at == was.value_at
+  } else {
+    is_now.now == starts_at + 1 and is_now.value_at == was.value_at
+  }
+}
+
+// Whether a `rest` that ended a slot let nothing start before its deadline, and didn't idle beyond
+// it. No other step may idle at all.
+spec fn idled_only_until_deadline(was: Machine, is_now: Machine) -> Bool {
+  if was.program.get(was.next)?.opcode is some(:rest) and was.slots.with_strip.open is some(slot) {
+    due_at = slot.began_at + slot.deadline
+    is_now.now >= due_at
+      and (is_now.idle == was.idle or (is_now.idle > was.idle and is_now.now == due_at))
+  } else {
+    is_now.idle == was.idle
+  }
+}
+
+// Whether a `rest` loaded and evicted nothing, and its cycles were neither lost nor stalled.
+spec fn rested_without_loading(was: Machine, is_now: Machine) -> Bool {
+  if was.program.get(was.next)?.opcode is not some(:rest) { return true }
+  is_now.strip.units == was.strip.units
+    and is_now.strip.lost == was.strip.lost
+    and is_now.tallies == was.tallies
+    and is_now.stalled == was.stalled
+}
+
+// Whether only `slot`, `done` and `rest` ended or began a slot, and did it once every result was
+// out.
+spec fn marked_slots_once_quiet(was: Machine, is_now: Machine) -> Bool {
+  (log, at) = (was.slots.with_strip.log(), max(was.now, was.quiet_at))
+  is_now.slots.with_strip.log() == match was.program.get(was.next) {
+    some(Instruction { opcode: :slot, d, b, number, .. }) =>
+      log.after_begin(d, was.registers[b] +% number, at)
+    some(Instruction { opcode: :done | :rest, .. }) => log.after_end(at)
+    else => log
+  }
+}
+
 // Whether a special instruction that could start at `starts_at` started on time, ran in the right
 // place, and has its result awaited.
 spec fn took_its_time(
