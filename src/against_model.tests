@@ -14,16 +14,16 @@ fn check(program: List<Instruction>, design: Design, limit: Int = Int.max_value(
   model = run_model(program, design, limit)
   expect events == model.events
   expect (ran.state, ran.tallies) == (model.state, model.tallies)
-  expect (ran.cycles(), ran.stalled, ran.idle, ran.software_alone)
+  expect (ran.cycles, ran.stalled, ran.idle, ran.software_alone)
     == (model.cycles(), model.stalled, model.idle, model.software_alone)
 
   // A run that was cut short is compared with one that has had time for the same instructions.
   limit_alone = if ran.state is :running { ran.software_alone } else { Int.max_value() }
   (alone, events_alone) = run_machine(program, Design { ..design, columns: 0 }, limit_alone)
   expect (ran.state, outputs(events)) == (alone.state, outputs(events_alone))
-  expect ran.software_alone == alone.cycles()
-  expect ran.cycles() <= 2 * alone.cycles()
-  expect ran.final_slots().0.alone.records == alone.final_slots().0.with_strip.records
+  expect ran.software_alone == alone.cycles
+  expect ran.cycles <= 2 * alone.cycles
+  expect ran.slots.alone.records == alone.slots.with_strip.records
   ran.tallies.sum(tally => tally.loads)
 }
 

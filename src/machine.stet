@@ -28,6 +28,11 @@ pub type State =
 
 pub data Tally { hardware_runs: Int = 0, software_runs: Int = 0, loads: Int = 0 }
 
+// The time that an instruction's fallbacks have lost, including those while it was loading.
+pub fn Tally.cycles_lost(self, special: Special) -> Int {
+  @software_runs * (special.software_cycles - special.latency)
+}
+
 // How many steps a run has taken and what it has printed, which only the claims need.
 spec data Progress { steps: Int, printed: List<u32> }
 
@@ -46,11 +51,11 @@ pub type Machine {
   slots: Slots = Slots(),
   pub readonly tallies: [Tally; special_count] = [Tally {}; special_count],
   // How long loads have held up the processor.
-  pub readonly stalled: Int = 0,
+  stalled: Int = 0,
   // How long the processor has waited for deadlines.
-  pub readonly idle: Int = 0,
+  idle: Int = 0,
   // How long the instructions so far would have taken with no strip.
-  pub readonly software_alone: Int = 0,
+  software_alone: Int = 0,
   progress: ProofOnly<Progress> = proof_only(Progress { steps: 0, printed: [] }),
 } where memory.size == memory_words
   claim @registers[0] == 0
@@ -90,7 +95,7 @@ pub fn Machine.new(take program: List<Instruction>, design: Design) -> Machine {
 }
 
 // How long the instructions so far take, up to the last result.
-pub fn Machine.cycles(self) -> Int {
+fn Machine.cycles(self) -> Int {
   // The strip never makes a program more than twice as slow.
   claim result <= 2 * @software_alone
 
@@ -103,31 +108,13 @@ pub fn Machine.cycles(self) -> Int {
   max(@now, @quiet_at)
 }
 
-// The time that an instruction's fallbacks have lost, including those while it was loading.
-pub fn Machine.cycles_lost(self, special: Special) -> Int {
-  @tallies[Int(special)].software_runs * (special.software_cycles - special.latency)
-}
-
 fn Machine.totals(self) -> Totals {
   Totals {
     cycles: @cycles(),
     software_alone: @software_alone,
-    lost: Special.all.sum(each => @cycles_lost(each)),
+    lost: Special.all.sum(each => @tallies[Int(each)].cycles_lost(each)),
     stalled: @stalled,
   }
-}
-
-// The slots of a run that goes no further, so that one that's still open ends with the run's time.
-// That one is returned too, if it's late.
-pub fn Machine.final_slots(self) -> (Slots, Late?) {
-  claim result.0.with_strip.log() == @slots.with_strip.log().after_end(@cycles())
-  claim result.0.alone.log() == @slots.alone.log().after_end(@software_alone)
-  claim result.0.overruns()
-    == @slots.overruns() + if result.1 is some(late) { [late.slot.timed()] } else { [] }
-
-  var ended = @slots
-  late = ended.end(@totals())
-  (ended, late)
 }
 
 // Runs until the program ends or the clock reaches `limit`, and adds what happens to `events`.
@@ -156,6 +143,48 @@ pub fn Machine.run(edit self, limit: Int, edit events: List<Event>) {
 
     @step(edit events)
     @progress = proof_only(Progress { ..@progress, steps: @progress.steps + 1 })
+  }
+}
+
+// A run that goes no further. Its state is still :running if it was cut short.
+pub type FinishedRun {
+  pub readonly state: State,
+  pub readonly cycles: Int,
+  pub readonly stalled: Int,
+  pub readonly idle: Int,
+  pub readonly software_alone: Int,
+  pub readonly tallies: [Tally; special_count],
+  // Every slot has ended.
+  pub readonly slots: Slots,
+  // What happened as the run ended, after all the events that `run` gave.
+  pub readonly last_events: List<Event>,
+}
+
+// Ends the run once its last result is out. A slot that's still open ends with it.
+pub fn Machine.finish(self) -> FinishedRun {
+  proved require @is_faithful()
+
+  claim result.state == @state and result.tallies == @tallies
+  claim result.cycles == @cycles() and result.software_alone == @software_alone
+  claim result.stalled == @stalled and result.idle == @idle
+  claim result.slots.with_strip.log() == @slots.with_strip.log().after_end(@cycles())
+  claim result.slots.alone.log() == @slots.alone.log().after_end(@software_alone)
+
+  // There's an event for that slot just if it's late, and nothing more is printed.
+  claim result.slots.overruns() == @slots.overruns() + late_slots_in(result.last_events)
+  claim values_in(result.last_events) == []
+
+  var ended = @slots, last_events = List<Event>()
+  if ended.end(@totals()) is some(late) { last_events.push(:late(late)) }
+  FinishedRun {
+    state: @state,
+    cycles: @cycles(),
+    stalled: @stalled,
+    idle: @idle,
+    software_alone: @software_alone,
+    tallies: @tallies,
+    slots: ended,
+    last_events,
   }
 }
 

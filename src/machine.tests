@@ -57,7 +57,7 @@ test "the timing of a load, worked by hand" {
   // Two fallbacks of 30 cycles lose the 56 that the load takes. It stalls for 14, and two more
   // fallbacks outlast it. The fifth use runs on the strip, and `out` waits a cycle for its result.
   source = "interleave r1, r0, 1\n".repeat(5) + "out r1\nhalt"
-  (machine, events) = run_source(source, Design { columns: 2, column_cycles: 28, stall: 25 })
+  (ran, events) = run_source(source, Design { columns: 2, column_cycles: 28, stall: 25 })
   load = Load {
     special: :interleave,
     column: 0,
@@ -68,8 +68,8 @@ test "the timing of a load, worked by hand" {
   }
 
   expect events == [:load(load), :output(136, 2)]
-  expect (machine.cycles(), machine.software_alone, machine.stalled) == (138, 152, 14)
-  expect machine.tallies[0] == Tally { hardware_runs: 1, software_runs: 4, loads: 1 }
+  expect (ran.cycles, ran.software_alone, ran.stalled) == (138, 152, 14)
+  expect ran.tallies[0] == Tally { hardware_runs: 1, software_runs: 4, loads: 1 }
 }
 
 test "a result is waited for only by an instruction that names its register" {
@@ -77,9 +77,9 @@ test "a result is waited for only by an instruction that names its register" {
   design = Design { columns: 4, column_cycles: 1, stall: 100 }
   cases = [("set r2, 1", 44), ("set r1, 1", 48), ("add r2, r1, 0", 48), ("set r2, r1", 48)]
   for (between, at) in cases {
-    (machine, events) = run_source("crc r1, r0, 1\ncrc r1, r0, 1\n{between}\nout 0\nhalt", design)
+    (ran, events) = run_source("crc r1, r0, 1\ncrc r1, r0, 1\n{between}\nout 0\nhalt", design)
     expect events[1] == :output(at, 0)
-    expect machine.cycles() == max(at + 2, 47)
+    expect ran.cycles == max(at + 2, 47)
   }
 }
 
@@ -95,24 +95,24 @@ test "a slot's kind isn't a register" {
 }
 
 test "the instruction after a rest starts at the slot's deadline" {
-  (machine, events) = run_source("set r1, 0\nset r1, 0\nslot 1, 1000\nrest\nout 0\nhalt")
+  (ran, events) = run_source("set r1, 0\nset r1, 0\nslot 1, 1000\nrest\nout 0\nhalt")
   expect events == [:output(1002, 0)]
-  expect (machine.idle, machine.software_alone) == (998, 1004)
+  expect (ran.idle, ran.software_alone) == (998, 1004)
 }
 
 test "nothing idles once the deadline has come, or with no slot open, or without a rest" {
   ending = each("slot 2, 2\nrest", "done\nrest", "slot 2, 100\ndone")
-  (machine, events) = run_source("slot 1, 100\n{ending}\nout 0\nhalt")
-  expect events == [:output(3, 0)] and machine.idle == 0
+  (ran, events) = run_source("slot 1, 100\n{ending}\nout 0\nhalt")
+  expect events == [:output(3, 0)] and ran.idle == 0
 }
 
 test "the wait for a result is part of the slot, and isn't idle" {
   // The second crc starts on the strip at cycle 43, and its result is out at 48.
   source = "slot 1, 60\ncrc r0, r0, 1\ncrc r0, r0, 1\nrest\nout 0\nhalt"
-  (machine, events) = run_source(source, Design { columns: 4, column_cycles: 1, stall: 100 })
+  (ran, events) = run_source(source, Design { columns: 4, column_cycles: 1, stall: 100 })
   expect events[1..] == [:output(60, 0)]
-  expect (machine.idle, machine.final_slots().0.with_strip.records[1].worst) == (11, 48)
+  expect (ran.idle, ran.slots.with_strip.records[1].worst) == (11, 48)
 
   // In software alone the slot is late, so nothing idles there.
-  expect machine.software_alone == 80
+  expect ran.software_alone == 80
 }

@@ -36,7 +36,7 @@ pub proof fn strip_changes_only_the_time(ran: Machine, alone: Machine) {
 
   // Each kind of slot's "late alone" and "worst alone" are what it really has with no strip.
   claim every kind in 0..slots.kind_count {
-    ran.final_slots().0.alone.records[kind] == alone.final_slots().0.with_strip.records[kind]
+    ran.finish().slots.alone.records[kind] == alone.finish().slots.with_strip.records[kind]
   }
 
   plain.stays_ended(ran.program, ran.progress.steps, alone.progress.steps)
@@ -47,7 +47,7 @@ pub proof fn strip_changes_only_the_time(ran: Machine, alone: Machine) {
 pub proof fn counts_each_slot(ran: Machine, kind: slots.Kind) {
   require ran.is_faithful()
 
-  claim ran.final_slots().0.with_strip.records[kind].count
+  claim ran.finish().slots.with_strip.records[kind].count
     == plain.slots_run(ran.program, ran.progress.steps, kind)
 
   plain.logs_each_slot(ran.program, ran.progress.steps, kind)

@@ -5,7 +5,7 @@ import io
 import system
 import ./assembler
 import ./instruction { Instruction }
-import ./machine { Event, Machine, State }
+import ./machine { Event, FinishedRun, Machine }
 import ./report { History }
 import ./strip { Design }
 
@@ -69,39 +69,53 @@ fn assemble(file: Path?) { write(instruction.encode(read_source(file))) }
 fn run(file: Path?, options: RunOptions) {
   RunOptions { source, columns, column_cycles, stall, max_cycles } = options
   program = if source { read_source(file) } else { read_encoded(file) }
-  limit = min(max_cycles else last_cycle, last_cycle)
+  limit = limit_of(max_cycles)
+  ran = run_with_history(program, Design { columns, column_cycles, stall }, limit.cycle)
+  write("\n{report.summary(ran)}")
+  if failure_of(ran, limit) is some(failure) { fail failure }
+}
 
-  var emulated = Machine(program, Design { columns, column_cycles, stall })
-  var history = History(columns), events = List<Event>()
+// No instruction is fetched from `cycle` on, and a run that's stopped there ends with `failure`.
+data Limit { cycle: Int, failure: Failure }
+
+fn limit_of(max_cycles: CycleLimit?) -> Limit {
+  if max_cycles is some(cycle) and cycle <= last_cycle {
+    Limit { cycle, failure: :out_of_cycles }
+  } else {
+    Limit { cycle: last_cycle, failure: :clock_full }
+  }
+}
+
+// Runs a program until it ends or the clock reaches `limit`, and prints its history as it goes.
+fn run_with_history(take program: List<Instruction>, design: Design, limit: Int) -> FinishedRun {
+  var emulated = Machine(program, design), history = History(design.columns), events = List<Event>()
   write(history.heading())
   while emulated.state is :running and emulated.now < limit {
-    emulated.run(min(emulated.now + slice_cycles, limit), edit events)
-    var text = ""
-    for event in events { history.add(event, edit text) }
-    history.advance(emulated.now, edit text)
     events.clear()
-    if not text.is_empty() { write(text) }
+    emulated.run(min(emulated.now + slice_cycles, limit), edit events)
+    write_lines(history.lines_for(events, until: emulated.now))
   }
 
   // A run lasts until its last result is out, and a load may finish in that time.
-  var last_lines = ""
-  history.advance(emulated.cycles(), edit last_lines)
-  (slots, last_slot) = emulated.final_slots()
-  if last_slot is some(late) { history.add(:late(late), edit last_lines) }
-  write("{last_lines}\n{report.summary(emulated)}")
-  check_halted(emulated.state, max_cycles)
-  if slots.late_count() > 0 { fail Failure.late_slots(slots.late_count()) }
+  ran = emulated.finish()
+  write_lines(history.lines_for(ran.last_events, until: ran.cycles))
+  ran
 }
 
-fn check_halted(state: State, max_cycles: CycleLimit?) {
-  match state {
-    :halted => {}
-    :running if max_cycles is some(limit) and limit <= last_cycle => fail Failure.out_of_cycles
-    :running => fail Failure.clock_full
+// Most slices have nothing to print, and a write isn't free.
+fn write_lines(lines: Str) {
+  if not lines.is_empty() { write(lines) }
+}
+
+fn failure_of(ran: FinishedRun, limit: Limit) -> Failure? {
+  match ran.state {
+    :halted if ran.slots.late_count() == 0 => none
+    :halted => Failure.late_slots(ran.slots.late_count())
+    :running => limit.failure
     :no_instruction(index) =>
-      fail Failure.fault("the program reached instruction {index}, which is past its end")
+      Failure.fault("the program reached instruction {index}, which is past its end")
     :bad_address(index, address) =>
-      fail Failure.fault("instruction {index} used address {address}, which is outside memory")
+      Failure.fault("instruction {index} used address {address}, which is outside memory")
   }
 }
 

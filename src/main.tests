@@ -3,6 +3,7 @@ import server/scenarios { CommandResult, run_command, start_command, write_file 
 import ./command { with_command, with_program }
 import ./model { Model, run_model }
 import ./ranges { Narrow, Quick }
+import ./runs { run_source }
 import ./special { Special }
 import ./workload { Ending, draw_program }
 
@@ -65,9 +66,12 @@ test "an endless program stops at --max-cycles, even after several slices" with 
 }
 
 test "a full clock is blamed on --max-cycles only if that was reached" {
-  expect check_halted(:running, last_cycle) fails :out_of_cycles
-  expect check_halted(:running, last_cycle + 1) fails :clock_full
-  expect check_halted(:running, none) fails :clock_full
+  (unfinished, _) = run_source("again: jump again")
+  expect failure_of(unfinished, limit_of(last_cycle)) is some(:out_of_cycles)
+  expect failure_of(unfinished, limit_of(last_cycle + 1)) is some(:clock_full)
+  expect failure_of(unfinished, limit_of(none)) is some(:clock_full)
+  expect limit_of(each(last_cycle, last_cycle + 1)).cycle == last_cycle
+  expect limit_of(none).cycle == last_cycle
 }
 
 test "a program that halts in its last allowed cycle succeeds" with scenarios {

@@ -1,6 +1,6 @@
 // The strip's history, written as it happens, and the summary of a run.
 import unicode
-import ./machine { Event, Machine }
+import ./machine { Event, FinishedRun }
 import ./slots { Late, Slots, kind_count }
 import ./special { Special }
 import ./strip { Columns, Load }
@@ -17,7 +17,15 @@ pub fn History.heading(self) -> Text {
   "{"cycle".pad_start(cycle_width)}  {"strip".pad_end(@picture.size)}  event\n"
 }
 
-pub fn History.add(edit self, event: Event, edit text: Text) {
+// Returns the lines for these events, and for a load that has finished by `until`.
+pub fn History.lines_for(edit self, events: [Event], until: Int) -> Text {
+  var text = ""
+  for event in events { @add(event, edit text) }
+  @advance(until, edit text)
+  text
+}
+
+fn History.add(edit self, event: Event, edit text: Text) {
   match event {
     :output(at, value) => {
       @advance(at, edit text)
@@ -46,7 +54,7 @@ fn describe(late: Late) -> Text {
 }
 
 // Reports the end of the load that's in progress, if that has come.
-pub fn History.advance(edit self, now: Int, edit text: Text) {
+fn History.advance(edit self, now: Int, edit text: Text) {
   if @loading is some(load) and load.ready_at <= now {
     @draw(load, load.special.letter)
     @add_line(load.ready_at, "{load.special.name} is ready", edit text)
@@ -77,22 +85,19 @@ fn History.add_line(self, at: Int, message: Str, edit text: Text) {
   text.add("{at.with_commas().pad_start(cycle_width)}  {picture}  {message}\n")
 }
 
-pub fn summary(ran: Machine) -> Text {
-  proved require ran.is_faithful()
-
+pub fn summary(ran: FinishedRun) -> Text {
   var text = "{instruction_table(ran)}\n"
-  (ended, _) = ran.final_slots()
-  if slot_table(ended) is some(rows) { text.add("{rows}\n") }
+  if slot_table(ran.slots) is some(rows) { text.add("{rows}\n") }
   text + time_table(ran)
 }
 
-fn instruction_table(ran: Machine) -> Text {
+fn instruction_table(ran: FinishedRun) -> Text {
   var rows: List<List<Text>> = [
     ["instruction", "loads", "in hardware", "in software", "cycles lost"],
   ]
   for special in Special.all {
     tally = ran.tallies[Int(special)]
-    counts = [tally.loads, tally.hardware_runs, tally.software_runs, ran.cycles_lost(special)]
+    counts = [tally.loads, tally.hardware_runs, tally.software_runs, tally.cycles_lost(special)]
     rows.push(["{Char(special.letter)} {special.name}"] + counts.map(count => count.with_commas()))
   }
 
@@ -112,15 +117,15 @@ fn slot_table(ended: Slots) -> Text? {
   unicode.format_table(rows, [:right, :right, :right, :right, :right, :right])
 }
 
-fn time_table(ran: Machine) -> Text {
-  saved = ran.software_alone - ran.cycles()
+fn time_table(ran: FinishedRun) -> Text {
+  saved = ran.software_alone - ran.cycles
   share = if saved == 0 { 0.0 } else { 100.0 * F64(saved) / F64(ran.software_alone) }
   idle = if ran.idle > 0 { " and {ran.idle.with_commas()} idle" } else { "" }
   rows: List<List<Text>> = [
     ["software alone", ran.software_alone.with_commas(), "cycles"],
     [
       "with the strip",
-      ran.cycles().with_commas(),
+      ran.cycles.with_commas(),
       "cycles, {ran.stalled.with_commas()} of them stalled by loads{idle}",
     ],
     ["time saved", saved.with_commas(), "cycles ({share.to_fixed(1)}%)"],

@@ -6,7 +6,7 @@ fn load_of(special: Special, column: Columns, at: Int) -> Event {
 }
 
 test "the history shows each change in order of time" {
-  var history = History(6), text = history.heading()
+  var history = History(6)
   events: List<Event> = [
     load_of(:interleave, 0, 10),
     :output(1009, 1),
@@ -15,8 +15,7 @@ test "the history shows each change in order of time" {
     load_of(:reverse, 1, 3000),
   ]
 
-  for event in events { history.add(event, edit text) }
-  history.advance(3999, edit text)
+  text = history.heading() + history.lines_for(events, until: 3999)
   expect text.lines() == [
     "        cycle  strip   event",
     "           10  ii....  load interleave (lost 1,010, costs 1,000)",

@@ -1,7 +1,7 @@
 // Helpers for tests that run the machine directly, without the command.
 import ./assembler
 import ./instruction { Instruction }
-import ./machine { Event, Machine }
+import ./machine { Event, FinishedRun, Machine }
 import ./strip { Design }
 
 const no_strip = Design { columns: 0, column_cycles: 1, stall: 0 }
@@ -11,15 +11,15 @@ pub fn run_machine(
   program: List<Instruction>,
   design: Design,
   limit: Int = Int.max_value(),
-) -> (Machine, List<Event>) {
-  var ran = Machine(program, design), events = List<Event>()
-  ran.run(limit, edit events)
-  if ran.final_slots().1 is some(late) { events.push(:late(late)) }
-  (ran, events)
+) -> (FinishedRun, List<Event>) {
+  var emulated = Machine(program, design), events = List<Event>()
+  emulated.run(limit, edit events)
+  ran = emulated.finish()
+  (ran, events + ran.last_events)
 }
 
 // The limit is there to stop a source that never ends.
-pub fn run_source(source: Str, design: Design = no_strip) -> (Machine, List<Event>) {
+pub fn run_source(source: Str, design: Design = no_strip) -> (FinishedRun, List<Event>) {
   run_machine(assembler.assemble(source), design, limit: 10_000_000)
 }
 

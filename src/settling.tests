@@ -152,7 +152,7 @@ test "turns that don't repay their loads stop swapping every time" {
   design = Design { columns: 4, column_cycles: 500, stall: 25 }
   (ran, _) = run_source(in_rounds(100, turns), design)
   expect ran.state is :halted
-  expect (ran.tallies.sum(tally => tally.loads), ran.cycles()) == (loads, cycles)
+  expect (ran.tallies.sum(tally => tally.loads), ran.cycles) == (loads, cycles)
 }
 
 // Two instructions, and a strip that has room for either but not for both.
@@ -181,7 +181,7 @@ test "turns that end as their loads do still run faster than in software alone" 
 
   (ran, _) = run_source(in_rounds(100, turns), design)
   expect ran.state is :halted
-  expect ran.cycles() < ran.software_alone
+  expect ran.cycles < ran.software_alone
 }
 
 test "however long its turns, an instruction whose loads never pay off is soon rarely loaded" (
