@@ -1,5 +1,7 @@
-// Decides where an instruction should go, and whether it's worth what it would evict. This is only
-// a guess about the future, so none of the strip's rules depends on it.
+// Decides where an instruction should go, and whether it's worth what it would evict. That's only a
+// guess about the future, and the strip keeps its own rules whatever is decided here. But two rules
+// rest on the claims of `decide`: no load begins for an instruction that's left out, and nothing is
+// evicted for a load that has enough adjacent free columns.
 import ./special { Group, Special, all_specials, group_of, special_count }
 import ./strip { Columns, Design, Strip }
 
@@ -12,7 +14,8 @@ const min_half_life = 2000
 
 // An instruction's demand is the time that its circuit has saved lately, or would have.
 pub type Policy {
-  demand: [Int; special_count] = [0; special_count],
+  // With one use a cycle at most, and the longest half-life, each stays far below a Size's limit.
+  demand: [Size; special_count] = [0; special_count],
   half_life: Int,
   halves_at: Int,
   // When each instruction that was refused a place may ask again.
@@ -23,7 +26,6 @@ pub type Policy {
   // The instructions that the program says it uses. The rest are left out.
   pub readonly named: Group = all_specials,
 }
-  claim every demand in @demand { demand >= 0 }
 
 pub fn Policy.new(design: Design) -> Policy {
   half_life = max(half_life_columns * design.column_cycles, min_half_life)
@@ -58,7 +60,7 @@ fn Policy.is_stale(self, victim: Special, to: Special) -> Bool {
 fn Policy.fade(edit self, now: Int) {
   halvings = (now - @halves_at) / @half_life + 1
 
-  // A demand has 63 bits, so nothing is left of it after that many.
+  // A demand fits in 63 bits, so nothing is left of it after that many.
   for edit demand in @demand {
     demand = if halvings < 63 { demand >> halvings } else { 0 }
   }
@@ -88,44 +90,48 @@ fn Policy.choose_column(self, strip: Strip, special: Special) -> Columns? {
 
   if special.width > strip.design.columns { return none }
 
-  // On a crowded strip most searches end in a refusal, so no tie is broken until it matters.
-  var least_demand = @price(strip, special, 0).demand
-  for column in 1..=strip.design.columns - special.width {
-    invariant every earlier in 0..column {
-      if strip.is_free(special, earlier) { least_demand <= 0 }
-    }
-
-    least_demand = min(least_demand, @price(strip, special, column).demand)
-  }
-
+  // On a crowded strip most searches end in a refusal. So the first looks only at demand, and
+  // leaves out the work of breaking ties until a load is known to be worth making.
+  last = strip.design.columns - special.width
+  (_, least_demand) = cheapest(last, column => @demand_in_the_way(strip, special, column))
+  prove if strip.has_room(special) { least_demand == 0 }
   if not @outweighs(special, least_demand) { return @choose_by_packing(strip, special) }
-  @cheapest_column(strip, special)
+  (best, _) = cheapest(last, column => @price(strip, special, column))
+  best
 }
 
-// Of the places with the least price, returns the leftmost.
-fn Policy.cheapest_column(self, strip: Strip, special: Special) -> Columns {
-  proved require special.width <= strip.design.columns
+// Of the columns up to `last`, returns the leftmost that has the least price, and that price.
+fn cheapest<P: Ordered + Plain>(last: Columns, price_at: fn(Columns) -> P) -> (Columns, P) {
+  claim result.0 <= last and result.1 == price_at(result.0)
+  claim every column in 0..=last { result.1 <= price_at(column) }
 
-  claim result + special.width <= strip.design.columns
-  claim if strip.has_room(special) { strip.is_free(special, result) }
+  var best: Columns = 0, least = price_at(0)
+  for column in 1..=last {
+    invariant least == price_at(best) and every earlier in 0..column { least <= price_at(earlier) }
 
-  var best: Columns = 0, least = @price(strip, special, 0)
-  for column in 1..=strip.design.columns - special.width {
-    invariant least.demand >= 0 and (least.evicts or strip.is_free(special, best))
-    invariant every earlier in 0..column {
-      if strip.is_free(special, earlier) { least.demand == 0 and not least.evicts }
-    }
-
-    price = @price(strip, special, column)
+    price = price_at(column)
     if price < least { (best, least) = (column, price) }
   }
 
-  best
+  (best, least)
 }
 
 // Without a margin, two instructions in equal demand would keep evicting each other.
 fn Policy.outweighs(self, special: Special, displaced_demand: Int) -> Bool {
   2 * @demand[Int(special)] > 3 * displaced_demand
+}
+
+// The demand of the instructions that a load at this column would evict.
+fn Policy.demand_in_the_way(self, strip: Strip, special: Special, column: Columns) -> Int {
+  claim result >= 0
+  claim if strip.is_free(special, column) { result == 0 }
+
+  var demand = 0
+  for other in Special.all {
+    if strip.is_in_the_way(other, special, column) { demand += @demand_at_stake(other) }
+  }
+
+  demand
 }
 
 // What a load would cost the instructions that it evicts. Less is better, in the order of the
@@ -139,10 +145,9 @@ fn Policy.price(self, strip: Strip, special: Special, column: Columns) -> Price 
   claim result.demand >= 0
   claim if strip.is_free(special, column) { result == Price {} } else { result.evicts }
 
-  var price = Price {}
+  var price = Price { demand: @demand_in_the_way(strip, special, column) }
   for other in Special.all {
     if strip.is_in_the_way(other, special, column) {
-      price.demand += @demand_at_stake(other)
       price.evicts = true
       if not @is_stale(other, to: special) { price.victims_not_stale += 1 }
     }
@@ -156,6 +161,7 @@ fn Policy.price(self, strip: Strip, special: Special, column: Columns) -> Price 
 // the packed part ends. A favorite that's evicted from there comes back further along.
 fn Policy.choose_by_packing(self, strip: Strip, special: Special) -> Columns? {
   claim if result is some(column) { column + special.width <= strip.design.columns }
+  claim if result is not none { @demand[Int(special)] > 0 }
 
   // Only those that it outweighs could give up their room, and usually there are none.
   var weaker: Group = 0
