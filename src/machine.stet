@@ -29,9 +29,7 @@ pub type State =
 pub data Tally { hardware_runs: Int = 0, software_runs: Int = 0, loads: Int = 0 }
 
 // The time that an instruction's fallbacks have lost, including those while it was loading.
-pub fn Tally.cycles_lost(self, special: Special) -> Int {
-  @software_runs * (special.software_cycles - special.latency)
-}
+pub fn Tally.cycles_lost(self, special: Special) -> Int { @software_runs * special.saving() }
 
 // How many steps a run has taken and what it has printed, which only the claims need.
 spec data Progress { steps: Int, printed: List<u32> }
@@ -312,7 +310,7 @@ inline fn Machine.run_branch(edit self, is_taken: Bool, target: u32) {
 }
 
 inline fn Machine.run_uses(edit self, named: Group) {
-  @policy.name(named)
+  @policy.set_named(named)
   @take_one_cycle()
 }
 
@@ -343,7 +341,7 @@ fn Machine.run_rest(edit self, edit events: List<Event>) {
 fn Machine.end_slot(edit self, edit events: List<Event>) {
   @now = @cycles()
   if @slots.end(@totals()) is some(late) { events.push(:late(late)) }
-  @policy.name(all_specials)
+  @policy.set_named(all_specials)
 }
 
 fn Machine.run_special(

@@ -32,7 +32,7 @@ pub fn Policy.new(design: Design) -> Policy {
   Policy { half_life, halves_at: half_life }
 }
 
-pub fn Policy.name(edit self, named: Group) { @named = named }
+pub fn Policy.set_named(edit self, named: Group) { @named = named }
 
 fn Policy.is_named(self, special: Special) -> Bool { @named & group_of(special) != 0 }
 
@@ -43,7 +43,7 @@ fn Policy.demand_at_stake(self, victim: Special) -> Int {
 
 pub fn Policy.note_use(edit self, special: Special, now: Int) {
   if @halves_at <= now { @fade(now) }
-  @demand[Int(special)] += special.software_cycles - special.latency
+  @demand[Int(special)] += special.saving()
   @used_at[Int(special)] = now
 }
 

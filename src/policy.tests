@@ -131,18 +131,18 @@ test "a refusal stands for one column's time" {
 test "one that's left out isn't loaded even into free columns, and that starts no wait" {
   built = strip_with(8, [])
   var policy = policy_after(built, [(:crc, 100)])
-  policy.name(~group_of(:crc))
+  policy.set_named(~group_of(:crc))
   expect policy.decide(built, :crc, 0) is none
-  policy.name(group_of(:crc))
+  policy.set_named(group_of(:crc))
   expect policy.decide(built, :crc, 0) == 0
 }
 
 test "a favorite that's left out has no demand, until it's named again" {
   built = strip_with(4, [(:convolve, 0)])
   var policy = policy_after(built, [(:convolve, 100), (:crc, 1)])
-  policy.name(group_of(:crc))
+  policy.set_named(group_of(:crc))
   expect policy.choose_column(built, :crc) == 0
-  policy.name(all_specials)
+  policy.set_named(all_specials)
   expect policy.choose_column(built, :crc) is none
 }
 
@@ -150,7 +150,7 @@ test "one that's left out doesn't keep its room when the strip is packed" {
   built = after_crcs(strip_with(8, [(:interleave, 0), (:convolve, 2)]), 4)
   var policy = policy_after(built, [(:convolve, 100), (:interleave, 100), (:crc, 4)])
   expect policy.choose_column(built, :crc) is none
-  policy.name(group_of(:crc) | group_of(:convolve))
+  policy.set_named(group_of(:crc) | group_of(:convolve))
   expect policy.choose_column(built, :crc) == 0
 }
 
@@ -158,7 +158,7 @@ test "a refusal outlasts a uses" {
   built = strip_with(4, [(:convolve, 0)])
   var policy = policy_after(built, [(:convolve, 1), (:crc, 1)])
   expect policy.decide(built, :crc, 0) is none
-  policy.name(group_of(:crc))
+  policy.set_named(group_of(:crc))
   expect policy.decide(built, :crc, 9) is none
   expect policy.decide(built, :crc, 10) == 0
 }

@@ -19,6 +19,10 @@ pub table Special | letter: u8 | width: Width | latency: Latency | software_cycl
   crc             | 'C'        | 4            | 5                | 38
 }
 
+// The cycles that one use saves on the strip, and so loses in software. Claims and the model spell
+// this out, so that they don't follow a slip in it.
+pub fn Special.saving(self) -> Int { @software_cycles - @latency }
+
 pub const special_count = 6
 
 expect Special.all.size == special_count

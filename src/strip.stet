@@ -173,7 +173,7 @@ pub inline fn Strip.run(edit self, special: Special, a: u32, b: u32, now: Int) -
   if edit @units[Int(special)] is some(unit) and unit.ready_at <= now {
     value_at = now + special.latency
     unit.busy_until = max(unit.busy_until, value_at)
-    unit.saved += special.software_cycles - special.latency
+    unit.saved += special.saving()
     value = hardware.compute(special, a, b)
     @jobs = proof_only(
       @jobs + [Job { special, column: unit.column, is_load: false, from: now, until: value_at }]
@@ -183,7 +183,7 @@ pub inline fn Strip.run(edit self, special: Special, a: u32, b: u32, now: Int) -
   }
 
   outcome = software.run(special, a, b)
-  if @units[Int(special)] is none { @lost[Int(special)] += outcome.cycles - special.latency }
+  if @units[Int(special)] is none { @lost[Int(special)] += special.saving() }
   done_at = now + outcome.cycles
   @clock = proof_only(done_at)
   Run { value: outcome.value, in_hardware: false, resumes_at: done_at, value_at: done_at }
