@@ -1,7 +1,11 @@
 #!/bin/sh
-# Tests the built program, $PROGRAM, on the demo. It runs in an empty folder.
+# Tests the built program, $PROGRAM, on the demos. It runs in an empty folder.
 set -eu
 demo=$(dirname "$0")/../demo
+
+# This is the first run in README.md.
+"$PROGRAM" run "$demo/first.s" --source > first
+diff "$demo/first.txt" first
 
 "$PROGRAM" assemble "$demo/day.s" > day.bin
 "$PROGRAM" run day.bin > with_strip
