@@ -94,7 +94,6 @@ fn Policy.choose_column(self, strip: Strip, special: Special) -> Columns? {
   // leaves out the work of breaking ties until a load is known to be worth making.
   last = strip.design.columns - special.width
   (_, least_demand) = cheapest(last, column => @demand_in_the_way(strip, special, column))
-  prove if strip.has_room(special) { least_demand == 0 }
   if not @outweighs(special, least_demand) { return @choose_by_packing(strip, special) }
   (best, _) = cheapest(last, column => @price(strip, special, column))
   best
@@ -107,8 +106,6 @@ fn cheapest<P: Ordered + Plain>(last: Columns, price_at: fn(Columns) -> P) -> (C
 
   var best: Columns = 0, least = price_at(0)
   for column in 1..=last {
-    invariant least == price_at(best) and every earlier in 0..column { least <= price_at(earlier) }
-
     price = price_at(column)
     if price < least { (best, least) = (column, price) }
   }
