@@ -95,6 +95,8 @@ An instruction is eight bytes: the opcode, the registers d, a and b, and a littl
 | 20, 21 | `jump x`, `call d, x` | Goes to instruction x. `call` puts the next one's index in d |
 | 22 to 25 | `beq a, b, label`, and `bne`, `blt`, `bge` | Branches, comparing without signs |
 
+A **slot** is a stretch of a program that has a deadline. "Slots with deadlines" and "Keeping the pace", below, explain opcodes 06 to 09.
+
 A special instruction is written `crc d, a, x`. On the strip it starts in one cycle, and its result comes after its latency. Until then any instruction that names d waits, and the circuit is busy: it can start another use, but can't be evicted. In software it runs a routine of ordinary operations, and loses the difference between those two times.
 
 | Opcode | Name | Columns | Latency | Software | d is |
@@ -116,7 +118,7 @@ The strip learns from loads that don't pay off. A circuit has **saved** its soft
 After any other eviction, the need goes back to the load's time.
 
 This is still a guess, and it has two limits:
-- Turns that are a little longer can still swap at a loss. On 4 columns, 100 rounds of `crc` and then `convolve` make 24 loads with 600 uses in a turn. With 700 they make 200, and take longer than if `convolve` had been left on the strip.
+- Two instructions that take turns can still swap at a loss, if the turns are just long enough. On 4 columns, 100 rounds of `crc` and then `convolve` make 24 loads with 600 uses in a turn. With 700 they make 200, and take longer than if `convolve` had been left on the strip.
 - After many wasted loads, a real change of workload is followed late. A need doesn't fade with time, so with the default options `crc` may have to lose 512,000 cycles first, even beside free columns.
 
 ## Where a load goes
