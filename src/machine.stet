@@ -116,7 +116,8 @@ fn Machine.totals(self) -> Totals {
 }
 
 // Runs until the program ends or the clock reaches `limit`, and adds what happens to `events`.
-pub fn Machine.run(edit self, limit: Int, edit events: List<Event>) {
+// It's inline because this loop is quicker when the machine is its caller's own variable.
+pub inline fn Machine.run(edit self, limit: Int, edit events: List<Event>) {
   proved require @is_faithful()
 
   claim @is_faithful()
